@@ -1,0 +1,95 @@
+// Solids that are built from balls, rings and cylinders, and their distance fields.
+import shading { Rgb }
+import ./geometry { Bounds, Vec, box_around, nowhere, origin, up, vec }
+
+pub type Form =
+  | ball(radius: F64)
+  | ring(radius: F64, tube: F64)  // a tube of radius `tube`, bent around a circle
+  | cylinder(radius: F64, height: F64)
+
+pub table Action {
+  add
+  carve
+}
+
+// `axis` has length 1.
+pub data Part { action: Action, form: Form, center: Vec = origin, axis: Vec = up }
+
+// The parts apply in order, so one that's added later can fill what was carved earlier.
+pub data Solid { name: Text, color: Rgb, parts: List<Part> }
+
+// Returns the distance to the part's surface, which is negative inside it.
+fn Part.distance(self, point: Vec) -> F64 {
+  offset = point - @center
+  along = offset.dot(@axis)
+  across = (offset - @axis * along).length()
+  match @form {
+    :ball(radius) => offset.length() - radius
+    :ring(radius, tube) => hypotenuse(across - radius, along) - tube
+    :cylinder(radius, height) => {
+      past_side = across - radius
+      past_end = along.abs() - height / 2
+      if past_side > 0 and past_end > 0 {
+        hypotenuse(past_side, past_end)
+      } else {
+        max(past_side, past_end)
+      }
+    }
+  }
+}
+
+// This is quicker than F64.hypot, whose care about overflow isn't needed at a scene's sizes.
+fn hypotenuse(a: F64, b: F64) -> F64 { (a * a + b * b).sqrt() }
+
+fn Part.bounds(self) -> Bounds {
+  // How far a circle of radius 1 around the axis reaches in x, y and z.
+  circle = @axis.map(cosine => max(1 - cosine * cosine, 0).sqrt())
+  box_around(@center, match @form {
+    :ball(radius) => vec(radius, radius, radius)
+    :ring(radius, tube) => circle * radius + vec(tube, tube, tube)
+    :cylinder(radius, height) => circle * radius + @axis.abs() * (height / 2)
+  })
+}
+
+// Returns a number that's negative exactly inside the solid. Its size is never more than the
+// distance to the surface, but it's less near a face that another part has buried or carved away.
+pub fn Solid.clearance(self, point: Vec) -> F64 {
+  var nearest = F64.infinity()
+  for part in @parts {
+    distance = part.distance(point)
+    nearest = match part.action {
+      :add => min(nearest, distance)
+      :carve => max(nearest, -distance)
+    }
+  }
+
+  nearest
+}
+
+// Returns a snug box that holds all of the solid. It may be empty if everything was carved away.
+pub fn Solid.bounds(self) -> Bounds {
+  var added = nowhere
+  for part in @parts {
+    if part.action is :add { added = added.union(part.bounds()) }
+  }
+
+  // Carving may have left only a small part of what was added, such as a lens from a huge ball.
+  var kept = nowhere
+  if not added.is_empty() { @enclose(added, 7, edit kept) }
+  kept
+}
+
+// Grows `kept` around whatever of `cell` the solid might reach, halving the cell `depth` times.
+fn Solid.enclose(self, cell: Bounds, depth: Int, edit kept: Bounds) {
+  half = cell.size() / 2
+  if kept.contains_bounds(cell) or @clearance(cell.center()) > half.length() { return }
+  if depth == 0 {
+    kept = kept.union(cell)
+    return
+  }
+
+  for corner in 0..8 {
+    low = cell.low + half * vec(F64(corner % 2), F64(corner / 2 % 2), F64(corner / 4))
+    @enclose(Bounds { low, high: low + half }, depth - 1, edit kept)
+  }
+}
