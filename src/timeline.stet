@@ -1,0 +1,38 @@
+// Shares the frames out among a scene's solids. A leg is the melt from one solid to the next.
+
+pub type FrameCount = Int where 2 <= it <= 10_000
+
+// What a frame shows: a solid as it was supplied, or a point partway from solid `leg` to the next.
+pub type Stage = solid(index: Size) | melting(leg: Size, step: Size, steps: Size)
+
+// Returns how many steps a leg takes. The earlier legs get any that are left over.
+pub fn steps_in_leg(leg: Size, legs: Size, frames: FrameCount) -> Size {
+  require legs > 0
+
+  (frames - 1) / legs + Int(leg < (frames - 1) % legs)
+}
+
+// Returns what each frame shows.
+pub fn stages(solids: Size, frames: FrameCount) -> List<Stage> {
+  require 2 <= solids <= frames
+  claim result.size == frames
+  claim result[0] == :solid(0) and result[frames - 1] == :solid(solids - 1)
+  claim every index in 0..solids { result.has(:solid(index)) }
+
+  legs = solids - 1
+  var shown: List<Stage> = [:solid(0)]
+  for leg in 0..legs {
+    invariant shown.size == 1 + leg * ((frames - 1) / legs) + min(leg, (frames - 1) % legs)
+
+    steps = steps_in_leg(leg, legs, frames)
+    for step in 1..steps { shown.push(:melting(leg, step, steps)) }
+    shown.push(:solid(leg + 1))
+  }
+
+  shown
+}
+
+expect stages(2, 2) == [:solid(0), :solid(1)]
+
+expect stages(3, 6)
+  == [:solid(0), :melting(0, 1, 3), :melting(0, 2, 3), :solid(1), :melting(1, 1, 2), :solid(2)]
