@@ -28,6 +28,18 @@ pub fn Grid.point(self, x: Int, y: Int, z: Int) -> Vec {
   (@first + vec(F64(x), F64(y), F64(z)) + phase) * @spacing
 }
 
+// Returns where a point is, in voxels from the first. This undoes `point`.
+pub fn Grid.locate(self, point: Vec) -> Vec { point / @spacing - phase - @first }
+
+// A list with an item for each voxel has this size, and steps this far for a voxel in x, y and z.
+pub fn Grid.size(self) -> Size { @width * @depth * @height }
+pub fn Grid.strides(self) -> [Int; 3] { [1, @width, @width * @depth] }
+
+// Returns the center of the voxel at an index of such a list.
+pub fn Grid.point_at(self, at: Int) -> Vec {
+  @point(at % @width, at / @width % @depth, at / @width / @depth)
+}
+
 // A voxel is solid if `field` is negative at its center.
 pub fn Grid.counts(self, field: fn(Vec) -> F64) -> Counts {
   Voxels(@width, @depth, @height, (x, y, z) => field(@point(x, y, z)) < 0).counts()

@@ -3,6 +3,7 @@ import ./scene
 import ./solids { Solid }
 
 pub const doughnut = "add ring radius 1 tube 0.45 axis y"
+pub const cup = "add cylinder radius 1 height 2; carve cylinder at 0 0 0.2 radius 0.7 height 1.6"
 pub const ball = "add ball radius 1"
 
 // `parts` has a semicolon between each two.
