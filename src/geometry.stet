@@ -14,3 +14,9 @@ pub const nowhere: Bounds = space.Bounds.empty<F64>()
 pub fn box_around(center: Vec, reach: Vec) -> Bounds {
   Bounds { low: center - reach, high: center + reach }
 }
+
+// Returns what's in both boxes, which may be empty.
+pub fn overlap(a: Bounds, b: Bounds) -> Bounds {
+  both = Bounds { low: a.low.max(b.low), high: a.high.min(b.high) }
+  if both.low.min(both.high) == both.low { both } else { nowhere }
+}

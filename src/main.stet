@@ -1,19 +1,24 @@
 // melt SCENE
 import cli
 import io
+import parallel
+import printf
 import system
-import ./grid { Grid }
+import ./morph { Morph }
+import ./report
 import ./scene
+import ./timeline
 
-// Counts the pieces, tunnels and cavities of the solids in SCENE.
+// Melts each solid in SCENE into the next, and counts every frame's pieces, tunnels and cavities.
 data Options {
   scene: cli.File,
+  frames: timeline.FrameCount = 48,  // how many frames to make, from 2 to 10000
   grid: GridSize = 64,  // voxels along the longest side of the largest solid, from 8 to 256
 }
 
 type GridSize = Int where 8 <= it <= 256
 
-Options is cli.Cli { scene as "SCENE", grid as "--grid N" }
+Options is cli.Cli { scene as "SCENE", frames as "--frames N", grid as "--grid N" }
 
 // The ways that a run can fail. Each holds the message for the user.
 type Failure = bad_scene(Text) | read_failed(Text) | write_failed(Text)
@@ -27,15 +32,23 @@ fn read_scene(path: Path) -> scene.Solids {
 }
 
 fn run(options: Options) {
-  var report = ""
-  for solid in read_scene(options.scene.path()) {
-    bounds = solid.bounds()
-    grid = Grid.covering(bounds, bounds.size().max_abs_component() / F64(options.grid))
-    counts = grid.counts(point => solid.clearance(point))
-    report.add("{solid.name} {counts.pieces} {counts.tunnels} {counts.cavities}\n")
+  solids = read_scene(options.scene.path())
+  if options.frames < solids.size {
+    fail Failure.bad_scene("each solid needs a frame, so --frames must be at least {solids.size}")
   }
 
-  io.write_stdout(report) catch e { fail Failure.write_failed("{e}") }
+  morph = Morph(solids, options.grid) catch empty {
+    fail Failure.bad_scene(
+      "{empty.name} has no voxels: nothing of it is left, or it needs a larger --grid"
+    )
+  }
+
+  stages = timeline.stages(solids.size, options.frames)
+  counts = parallel.map(stages, stage => morph.counts(stage))
+  names = solids.map(solid => printf.replace_control_chars(solid.name))
+  io.write_stdout(report.frames_text(names, stages, counts)) catch e {
+    fail Failure.write_failed("{e}")
+  }
 }
 
 // Prints the message on standard error, with any control characters escaped, and returns the code.

@@ -7,9 +7,51 @@ fn with_scene(text: Str, commands: fn()) {
   scenarios.run(main, autostart: false, files: [("in", text)], commands)
 }
 
-test "each solid is counted" with scenarios {
-  with_scene(scene_text([doughnut, ball]), () => {
-    expect run_command("in --grid 16") == CommandResult { stdout: "s0 1 1 0\ns1 1 0 0\n" }
+test "a morph whose counts never change is called tear-free" with scenarios {
+  with_scene(scene_text([doughnut, "add ring radius 1 tube 0.3 axis y"]), () => {
+    stdout = """
+      frame  pieces  tunnels  cavities
+          0       1        1         0  s0
+          1       1        1         0
+          2       1        1         0  s1
+
+      Tear-free: all 3 frames have 1 piece, 1 tunnel and 0 cavities.
+
+      """
+    expect run_command("in --grid 16 --frames 3") == CommandResult { stdout }
+  })
+}
+
+test "a halfway shape with no hole makes frames offend, though the ends agree" with scenarios {
+  with_scene(scene_text([doughnut, ball, doughnut]), () => {
+    stdout = """
+      frame  pieces  tunnels  cavities
+          0       1        1         0  s0
+          1       1        0         0
+          2       1        0         0  s1
+          3       1        0         0
+          4       1        1         0  s2
+
+      Not tear-free. Offending frames: 1, 4
+        frame 1: tunnels go from 1 to 0
+        frame 4: tunnels go from 0 to 1
+
+      """
+    expect run_command("in --grid 16 --frames 5") == CommandResult { stdout }
+  })
+}
+
+test "an empty solid, or too few frames for the solids, is refused" with scenarios {
+  with_scene(scene_text([ball, "", ball]), () => {
+    expect run_command("in --grid 8 --frames 2") == CommandResult {
+      exit_code: 1,
+      stderr: "melt: each solid needs a frame, so --frames must be at least 3\n",
+    }
+
+    expect run_command("in --grid 8") == CommandResult {
+      exit_code: 1,
+      stderr: "melt: s1 has no voxels: nothing of it is left, or it needs a larger --grid\n",
+    }
   })
 }
 

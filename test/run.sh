@@ -4,4 +4,5 @@ set -eu
 examples=$(dirname "$0")/../examples
 
 "$PROGRAM" "$examples/doughnut-mug.scene" > report
-printf 'doughnut 1 1 0\nmug 1 1 0\n' | diff - report
+grep -qx '    0       1        1         0  doughnut' report
+grep -qx '   47       1        1         0  mug' report

@@ -1,0 +1,85 @@
+// Blends a scene's distance fields into frames, and counts each frame on the grid.
+import parallel
+import ./field { Field }
+import ./geometry { Bounds, Vec }
+import ./grid { Grid }
+import ./scene { Solids }
+import ./timeline { Stage }
+import ./topology { Counts }
+
+// The scene's solids, all measured with one size of voxel.
+pub type Morph { pub readonly fields: List<Field>, pub readonly spacing: F64 }
+
+pub data EmptySolid { name: Text }
+
+// `voxels` is how many lie along the longest side of the largest solid.
+pub fn Morph.new(solids: Solids, voxels: Int) -> Morph {
+  bounds = solids.map(solid => solid.bounds())
+  var longest: F64 = 0
+  for box in bounds {
+    if not box.is_empty() { longest = max(longest, box.size().max_abs_component()) }
+  }
+
+  spacing = longest / F64(voxels)
+  fields = parallel.filled_by(solids.size, index => {
+    solid = solids[index]
+    Field.measure(solid, bounds[index], spacing) else fail EmptySolid { name: solid.name }
+  })
+
+  Morph { fields, spacing }
+}
+
+// The shape in one frame. Counts and pictures are both made from its `distance`.
+pub type Shape = supplied(read Field) | blended(Blend)
+
+// `share` runs from 0, for all of `from`, to 1.
+pub type Blend { from: read Field, to: read Field, share: F64 }
+
+pub fn Morph.shape(self, stage: Stage) -> Shape {
+  match stage {
+    :solid(index) => :supplied(@fields[index])
+    :melting(leg, step, steps) => {
+      :blended(Blend {
+        from: @fields[leg],
+        to: @fields[leg + 1],
+        share: ease(F64(step) / F64(steps)),
+      })
+    }
+  }
+}
+
+// Thin walls come and go near the ends of a blend, so it moves slowly there.
+fn ease(time: F64) -> F64 { time * time * (3 - 2 * time) }
+
+// Returns a number that's negative inside the shape, and is roughly the distance to its surface.
+pub fn Shape.distance(self, point: Vec) -> F64 {
+  match self {
+    :supplied(field) => field.solid.clearance(point)
+    :blended(blend) => {
+      (1 - blend.share) * blend.from.distance(point) + blend.share * blend.to.distance(point)
+    }
+  }
+}
+
+// Returns a box that holds all of the shape.
+pub fn Shape.bounds(self) -> Bounds {
+  match self {
+    :supplied(field) => field.bounds
+    :blended(blend) => blend.bounds()
+  }
+}
+
+// A point of a blend is inside one of the solids, and deep enough to outweigh its distance from the
+// other. So the box stays small even if the solids are far apart.
+fn Blend.bounds(self) -> Bounds {
+  odds = @share / (1 - @share)
+  near_from = @from.bounds.expand(@to.thickness * odds)
+  near_to = @to.bounds.expand(@from.thickness / odds)
+  either = @from.bounds.union(@to.bounds)
+  geometry.overlap(either, geometry.overlap(near_from, near_to))
+}
+
+pub fn Morph.counts(self, stage: Stage) -> Counts {
+  shape = @shape(stage)
+  Grid.covering(shape.bounds(), @spacing).counts(point => shape.distance(point))
+}

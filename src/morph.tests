@@ -1,0 +1,37 @@
+import ./geometry { vec }
+import ./samples { ball, cup, doughnut, scene_text }
+
+fn morph_of(parts: [Str], voxels: Int = 16) -> Morph {
+  Morph(scene.parse(scene_text(parts)), voxels)
+}
+
+test "halfway between two balls is a ball of the middle size" {
+  morph = morph_of([ball, "add ball radius 2"])
+  shape = morph.shape(:melting(0, 1, 2))
+  expect shape.distance(vec(0, 1.49, 0)) < 0 and shape.distance(vec(0, 1.51, 0)) > 0
+}
+
+test "a ball opens a tunnel on its way to a doughnut" {
+  morph = morph_of([ball, doughnut])
+  expect timeline.stages(2, 6).map(stage => morph.counts(stage).tunnels) == [0, 0, 0, 0, 1, 1]
+}
+
+test "solids that are far apart vanish in between, and need no huge grid" {
+  morph = morph_of([ball, "add ball radius 1 at 900000 900000 0"])
+  expect timeline.stages(2, 5).map(stage => morph.counts(stage).pieces) == [1, 0, 0, 0, 1]
+}
+
+test "no blend reaches past its bounds" {
+  morph = morph_of([each(doughnut, "add ball radius 0.4 at 1.5 0 1"), cup], 12)
+  shape = morph.shape(:melting(0, each(1..6), 6))
+  wide = Grid.covering(geometry.box_around(geometry.origin, vec(3, 3, 3)), morph.spacing)
+  for at in 0..wide.size() {
+    point = wide.point_at(at)
+    if shape.distance(point) < 0 { expect shape.bounds().contains_point(point) }
+  }
+}
+
+test "a solid with no voxels is refused by name" {
+  expect morph_of([ball, "add ball radius 0.01"]) fails EmptySolid { name: "s1" }
+  expect morph_of(["", ""]) fails EmptySolid { name: "s0" }
+}
