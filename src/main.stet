@@ -4,6 +4,7 @@ import io
 import parallel
 import printf
 import system
+import ./alignment
 import ./morph { Morph }
 import ./report
 import ./scene
@@ -44,7 +45,7 @@ fn run(options: Options) {
   }
 
   stages = timeline.stages(solids.size, options.frames)
-  counts = parallel.map(stages, stage => morph.counts(stage))
+  counts = parallel.map(stages, stage => morph.counts(stage, alignment.as_supplied))
   names = solids.map(solid => printf.replace_control_chars(solid.name))
   io.write_stdout(report.frames_text(names, stages, counts)) catch e {
     fail Failure.write_failed("{e}")

@@ -1,5 +1,6 @@
 // Blends a scene's distance fields into frames, and counts each frame on the grid.
 import parallel
+import ./alignment { Alignment, Pose }
 import ./field { Field }
 import ./geometry { Bounds, Vec }
 import ./grid { Grid }
@@ -33,17 +34,23 @@ pub fn Morph.new(solids: Solids, voxels: Int) -> Morph {
 pub type Shape = supplied(read Field) | blended(Blend)
 
 // `share` runs from 0, for all of `from`, to 1.
-pub type Blend { from: read Field, to: read Field, share: F64 }
+pub type Blend { from: Posed, to: Posed, share: F64 }
 
-pub fn Morph.shape(self, stage: Stage) -> Shape {
+type Posed { field: read Field, pose: Pose }
+
+fn Posed.distance(self, point: Vec) -> F64 { @field.distance(@pose.undo(point)) * @pose.scale }
+fn Posed.bounds(self) -> Bounds { @pose.move_bounds(@field.bounds) }
+fn Posed.thickness(self) -> F64 { @field.thickness * @pose.scale }
+
+// `alignment` is that of the stage's leg. It has no effect on a supplied solid.
+pub fn Morph.shape(self, stage: Stage, alignment: Alignment) -> Shape {
   match stage {
     :solid(index) => :supplied(@fields[index])
     :melting(leg, step, steps) => {
-      :blended(Blend {
-        from: @fields[leg],
-        to: @fields[leg + 1],
-        share: ease(F64(step) / F64(steps)),
-      })
+      share = ease(F64(step) / F64(steps))
+      (from_pose, to_pose) = alignment.poses(share)
+      from = Posed { field: @fields[leg], pose: from_pose }
+      :blended(Blend { from, to: Posed { field: @fields[leg + 1], pose: to_pose }, share })
     }
   }
 }
@@ -73,13 +80,13 @@ pub fn Shape.bounds(self) -> Bounds {
 // other. So the box stays small even if the solids are far apart.
 fn Blend.bounds(self) -> Bounds {
   odds = @share / (1 - @share)
-  near_from = @from.bounds.expand(@to.thickness * odds)
-  near_to = @to.bounds.expand(@from.thickness / odds)
-  either = @from.bounds.union(@to.bounds)
+  near_from = @from.bounds().expand(@to.thickness() * odds)
+  near_to = @to.bounds().expand(@from.thickness() / odds)
+  either = @from.bounds().union(@to.bounds())
   geometry.overlap(either, geometry.overlap(near_from, near_to))
 }
 
-pub fn Morph.counts(self, stage: Stage) -> Counts {
-  shape = @shape(stage)
+pub fn Morph.counts(self, stage: Stage, alignment: Alignment) -> Counts {
+  shape = @shape(stage, alignment)
   Grid.covering(shape.bounds(), @spacing).counts(point => shape.distance(point))
 }

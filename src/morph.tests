@@ -1,3 +1,4 @@
+import ./alignment { as_supplied }
 import ./geometry { vec }
 import ./samples { ball, cup, doughnut, scene_text }
 
@@ -7,23 +8,34 @@ fn morph_of(parts: [Str], voxels: Int = 16) -> Morph {
 
 test "halfway between two balls is a ball of the middle size" {
   morph = morph_of([ball, "add ball radius 2"])
-  shape = morph.shape(:melting(0, 1, 2))
+  shape = morph.shape(:melting(0, 1, 2), as_supplied)
   expect shape.distance(vec(0, 1.49, 0)) < 0 and shape.distance(vec(0, 1.51, 0)) > 0
 }
 
 test "a ball opens a tunnel on its way to a doughnut" {
   morph = morph_of([ball, doughnut])
-  expect timeline.stages(2, 6).map(stage => morph.counts(stage).tunnels) == [0, 0, 0, 0, 1, 1]
+  expect timeline.stages(2, 6).map(stage => morph.counts(stage, as_supplied).tunnels)
+    == [0, 0, 0, 0, 1, 1]
 }
 
 test "solids that are far apart vanish in between, and need no huge grid" {
   morph = morph_of([ball, "add ball radius 1 at 900000 900000 0"])
-  expect timeline.stages(2, 5).map(stage => morph.counts(stage).pieces) == [1, 0, 0, 0, 1]
+  expect timeline.stages(2, 5).map(stage => morph.counts(stage, as_supplied).pieces)
+    == [1, 0, 0, 0, 1]
+}
+
+test "a doughnut loses its hole as it melts into one that lies flat, unless it turns" {
+  morph = morph_of([doughnut, "add ring radius 1 tube 0.45 axis z at 0 0 1"])
+  turning = Alignment { to: vec(0, 0, 1), turn: vec(90.0.to_radians(), 0, 0) }
+  stages = timeline.stages(2, 9)
+  expect stages.any(stage => morph.counts(stage, as_supplied).tunnels != 1)
+  expect stages.all(stage => morph.counts(stage, turning) == morph.counts(stages[0], turning))
 }
 
 test "no blend reaches past its bounds" {
   morph = morph_of([each(doughnut, "add ball radius 0.4 at 1.5 0 1"), cup], 12)
-  shape = morph.shape(:melting(0, each(1..6), 6))
+  twisted = Alignment { to: vec(0.5, 0, 0.3), turn: vec(1, 0.5, 0), growth: 0.6 }
+  shape = morph.shape(:melting(0, each(1..6), 6), each(as_supplied, twisted))
   wide = Grid.covering(geometry.box_around(geometry.origin, vec(3, 3, 3)), morph.spacing)
   for at in 0..wide.size() {
     point = wide.point_at(at)
