@@ -4,6 +4,10 @@ import ./solids { Solid }
 
 pub const doughnut = "add ring radius 1 tube 0.45 axis y"
 pub const cup = "add cylinder radius 1 height 2; carve cylinder at 0 0 0.2 radius 0.7 height 1.6"
+
+pub const mug = "add cylinder radius 0.9 height 2; add ring at 1 0 0 radius 0.65 tube 0.2 axis y; "
+  + "carve cylinder at 0 0 0.3 radius 0.6 height 2"
+
 pub const ball = "add ball radius 1"
 
 // `parts` has a semicolon between each two.
