@@ -4,6 +4,12 @@ solid doughnut
   color e0954a
   add ring radius 0.95 tube 0.45 axis y
 
+# A halfway shape: the mug before it's hollowed. Thin walls tear if they grow out of nothing.
+solid lump
+  color d9b9a0
+  add cylinder at -0.35 0 0 radius 0.9 height 2.1
+  add ring at 0.7 0 0.05 radius 0.62 tube 0.16 axis y
+
 solid mug
   color 4f9fd8
   add cylinder at -0.35 0 0 radius 0.9 height 2.1

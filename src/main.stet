@@ -1,13 +1,13 @@
 // melt SCENE
 import cli
 import io
-import parallel
 import printf
 import system
-import ./alignment
+import ./film
 import ./morph { Morph }
 import ./report
 import ./scene
+import ./search
 import ./timeline
 
 // Melts each solid in SCENE into the next, and counts every frame's pieces, tunnels and cavities.
@@ -15,11 +15,14 @@ data Options {
   scene: cli.File,
   frames: timeline.FrameCount = 48,  // how many frames to make, from 2 to 10000
   grid: GridSize = 64,  // voxels along the longest side of the largest solid, from 8 to 256
+  tries: search.Tries = 100,  // the most alignments to try from each solid to the next
 }
 
 type GridSize = Int where 8 <= it <= 256
 
-Options is cli.Cli { scene as "SCENE", frames as "--frames N", grid as "--grid N" }
+Options is cli.Cli {
+  scene as "SCENE", frames as "--frames N", grid as "--grid N", tries as "--tries N"
+}
 
 // The ways that a run can fail. Each holds the message for the user.
 type Failure = bad_scene(Text) | read_failed(Text) | write_failed(Text)
@@ -44,12 +47,9 @@ fn run(options: Options) {
     )
   }
 
-  stages = timeline.stages(solids.size, options.frames)
-  counts = parallel.map(stages, stage => morph.counts(stage, alignment.as_supplied))
+  best = film.plan(morph, options.frames, options.tries)
   names = solids.map(solid => printf.replace_control_chars(solid.name))
-  io.write_stdout(report.frames_text(names, stages, counts)) catch e {
-    fail Failure.write_failed("{e}")
-  }
+  io.write_stdout(report.text(names, best)) catch e { fail Failure.write_failed("{e}") }
 }
 
 // Prints the message on standard error, with any control characters escaped, and returns the code.

@@ -10,6 +10,8 @@ fn with_scene(text: Str, commands: fn()) {
 test "a morph whose counts never change is called tear-free" with scenarios {
   with_scene(scene_text([doughnut, "add ring radius 1 tube 0.3 axis y"]), () => {
     stdout = """
+      s0 into s1: as supplied
+
       frame  pieces  tunnels  cavities
           0       1        1         0  s0
           1       1        1         0
@@ -25,6 +27,9 @@ test "a morph whose counts never change is called tear-free" with scenarios {
 test "a halfway shape with no hole makes frames offend, though the ends agree" with scenarios {
   with_scene(scene_text([doughnut, ball, doughnut]), () => {
     stdout = """
+      s0 into s1: as supplied
+      s1 into s2: as supplied
+
       frame  pieces  tunnels  cavities
           0       1        1         0  s0
           1       1        0         0

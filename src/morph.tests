@@ -1,10 +1,6 @@
 import ./alignment { as_supplied }
 import ./geometry { vec }
-import ./samples { ball, cup, doughnut, scene_text }
-
-fn morph_of(parts: [Str], voxels: Int = 16) -> Morph {
-  Morph(scene.parse(scene_text(parts)), voxels)
-}
+import ./samples { ball, cup, doughnut, morph_of }
 
 test "halfway between two balls is a ball of the middle size" {
   morph = morph_of([ball, "add ball radius 2"])

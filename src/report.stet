@@ -1,21 +1,41 @@
 // Words the result for the user.
-import ./timeline { Stage }
+import ./film { Film, Frame }
+import ./search { Search }
 import ./topology { Counts }
 import ./verdict
 
-// Returns a table with a row for each frame, and then the verdict.
-pub fn frames_text(names: [Text], stages: [Stage], frames: [Counts]) -> Text {
-  require stages.size == frames.size
-
-  var text = "frame  pieces  tunnels  cavities\n"
-  for frame, counts in frames {
-    text.add(cell(frame, 5) + cell(counts.pieces, 8) + cell(counts.tunnels, 9))
-    text.add(cell(counts.cavities, 10))
-    if stages[frame] is :solid(index) { text.add("  {names[index]}") }
-    text.add("\n")
+// Returns how each leg was aligned, a row for each frame, and then the verdict.
+pub fn text(names: [Text], film: Film) -> Text {
+  var legs = ""
+  for leg, search in film.searches {
+    legs.add("{names[leg]} into {names[leg + 1]}: {search_text(search)}\n")
   }
 
-  "{text}\n{verdict_text(frames)}"
+  counts = film.frames.map(frame => frame.counts)
+  "{legs}\n{table_text(names, film.frames)}\n{verdict_text(counts)}"
+}
+
+fn search_text(search: Search) -> Text {
+  guess = search.best.guess
+  how = guess.idea.words + if guess.is_nudged { ", then nudged" } else { "" }
+  if search.tried.size == 1 { return how }
+
+  tried = "{search.tried.size} alignments tried"
+  changes = search.best.changes.with_noun("change", "changes")
+  "{how} ({tried}; {changes}, against {search.tried[0].changes} as supplied)"
+}
+
+fn table_text(names: [Text], frames: [Frame]) -> Text {
+  var rows = "frame  pieces  tunnels  cavities\n"
+  for number, frame in frames {
+    counts = frame.counts
+    rows.add(cell(number, 5) + cell(counts.pieces, 8) + cell(counts.tunnels, 9))
+    rows.add(cell(counts.cavities, 10))
+    if frame.stage is :solid(index) { rows.add("  {names[index]}") }
+    rows.add("\n")
+  }
+
+  rows
 }
 
 fn cell(number: Int, width: Size) -> Text { "{number}".pad_start(width) }
@@ -24,12 +44,12 @@ fn verdict_text(frames: [Counts]) -> Text {
   :torn(offending) = verdict.judge(frames)
     else return "Tear-free: all {frames.size} frames have {counts_text(frames[0])}.\n"
 
-  var text = "Not tear-free. Offending frames: {offending.map(frame => "{frame}").join(", ")}\n"
+  var lines = "Not tear-free. Offending frames: {offending.map(frame => "{frame}").join(", ")}\n"
   for frame in offending {
-    text.add("  frame {frame}: {change_text(frames[frame - 1], frames[frame])}\n")
+    lines.add("  frame {frame}: {change_text(frames[frame - 1], frames[frame])}\n")
   }
 
-  text
+  lines
 }
 
 pub fn counts_text(counts: Counts) -> Text {

@@ -1,4 +1,5 @@
 // Solids that several modules' tests share.
+import ./morph { Morph }
 import ./scene
 import ./solids { Solid }
 
@@ -18,3 +19,7 @@ pub fn scene_text(parts: [Str]) -> Text {
 }
 
 pub fn solid(parts: Str) -> Solid { scene.parse(scene_text([parts, ball]))[0] }
+
+pub fn morph_of(parts: [Str], voxels: Int = 16) -> Morph {
+  Morph(scene.parse(scene_text(parts)), voxels)
+}

@@ -6,3 +6,4 @@ examples=$(dirname "$0")/../examples
 "$PROGRAM" "$examples/doughnut-mug.scene" > report
 grep -qx '    0       1        1         0  doughnut' report
 grep -qx '   47       1        1         0  mug' report
+grep -qx 'Tear-free: all 48 frames have 1 piece, 1 tunnel and 0 cavities.' report

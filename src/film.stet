@@ -1,0 +1,34 @@
+// The frames of a morph's best attempt.
+import parallel
+import ./alignment { Alignment, as_supplied }
+import ./morph { Morph }
+import ./search { Search, Tries }
+import ./timeline { FrameCount, Stage }
+import ./topology { Counts }
+
+pub data Frame { stage: Stage, alignment: Alignment, counts: Counts }
+
+// There's a search for each leg.
+pub data Film { searches: List<Search>, frames: List<Frame> }
+
+// Every leg starts and ends on a supplied solid, so the best of each makes the best of the whole.
+pub fn plan(morph: Morph, frame_count: FrameCount, tries: Tries) -> Film {
+  require 2 <= morph.fields.size <= frame_count
+
+  legs = morph.fields.size - 1
+  searches = List.filled_by(legs, leg => {
+    search.align(morph, leg, timeline.steps_in_leg(leg, legs, frame_count), tries)
+  })
+
+  frames = parallel.map(timeline.stages(morph.fields.size, frame_count), stage => {
+    alignment = if stage is :melting(leg, _, _) {
+      searches[leg].best.guess.alignment
+    } else {
+      as_supplied
+    }
+
+    Frame { stage, alignment, counts: morph.counts(stage, alignment) }
+  })
+
+  Film { searches, frames }
+}

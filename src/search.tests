@@ -1,0 +1,41 @@
+import ./samples { ball, doughnut, morph_of }
+
+const tilted_ring = "add ring at 1 0.5 0 radius 0.7 tube 0.3 axis 1 0.2 1"
+
+test "rings that tear as supplied are laid hole on hole" {
+  search = align(morph_of([doughnut, tilted_ring]), 0, 8, 20)
+  expect search.tried[0].guess.alignment == alignment.as_supplied and search.tried[0].changes > 0
+  expect search.best.guess.idea == :holes and search.best.changes == 0
+}
+
+test "balls that are apart are laid center on center" {
+  search = align(morph_of([ball, "add ball radius 1 at 5 0 0"]), 0, 4, 20)
+  expect search.tried.map(attempt => attempt.changes) == [2, 0]
+  expect search.best.guess.idea == :centers
+}
+
+test "the search stops at the one change that can't be avoided" {
+  search = align(morph_of([ball, doughnut]), 0, 6, 20)
+  expect search.tried.size == 1 and search.best.changes == 1
+}
+
+test "a hopeless search uses all of its tries, half on nudges, and repeats exactly" {
+  // Linked rings can't come apart without tearing.
+  ring = "add ring radius 1 tube 0.3"
+  morph = morph_of(["{ring}; {ring} at 1 0 0 axis y", "{ring}; {ring} at 3 0 0 axis y"], 24)
+  search = align(morph, 0, 8, 6)
+  expect search.tried.map(attempt => attempt.guess.is_nudged)
+    == [false, false, false, true, true, true]
+  expect search.best.changes > 0
+  expect align(morph, 0, 8, 6).tried == search.tried
+}
+
+test "of attempts that change equally, the briefer tear wins, and then the earlier" {
+  guess = Guess { idea: :supplied, alignment: alignment.as_supplied }
+  long = Attempt { guess, changes: 2, strays: 5 }
+  brief = Attempt { ..long, strays: 1 }
+  var search = Search { tried: [long], best: long }
+  search.record(brief)
+  search.record(Attempt { ..brief, guess: Guess { ..guess, is_nudged: true } })
+  expect search.best == brief
+}
