@@ -1,4 +1,5 @@
 import random
+import ./geometry { vec }
 import ./samples
 
 const spacing: F64 = 0.1
