@@ -29,8 +29,8 @@ pub fn Distances.greatest_depth(self) -> F64 {
   -F64(@measured.min() else panic("a voxel is inside"))
 }
 
-// Returns how far `point` is from the surface, on either side. Beyond the grid, it falls short.
-pub fn Distances.at(self, point: Vec) -> F64 {
+// Returns how far `point` is from the surface, negative inside. Beyond the grid, it falls short.
+pub fn Distances.signed_at(self, point: Vec) -> F64 {
   wanted = @grid.locate(point)
   last = vec(F64(@grid.width - 1), F64(@grid.depth - 1), F64(@grid.height - 1))
   within = wanted.max(geometry.origin).min(last)
@@ -44,7 +44,8 @@ pub fn Distances.at(self, point: Vec) -> F64 {
   below = mix(@along_x(at, share.x), @along_x(at + row, share.x), share.y)
   above = mix(@along_x(at + layer, share.x), @along_x(at + layer + row, share.x), share.y)
   distance = mix(below, above, share.z)
-  (distance * distance + ((wanted - within) * @grid.spacing).length_squared()).sqrt()
+  beyond = (wanted - within) * @grid.spacing
+  (distance * distance + beyond.length_squared()).sqrt().copysign(distance)
 }
 
 fn Distances.along_x(self, at: Int, share: F64) -> F64 {
@@ -78,7 +79,7 @@ fn surface_points(field: fn(Vec) -> F64, grid: Grid, inside: [Bool]) -> List<Pla
 }
 
 // Finds the surface between a point inside and one outside, by halving.
-fn crossing(field: fn(Vec) -> F64, inner: Vec, outer: Vec) -> Vec {
+pub fn crossing(field: fn(Vec) -> F64, inner: Vec, outer: Vec) -> Vec {
   var low = inner, high = outer
   for _ in 0..8 {
     middle = low.mix(high, 0.5)

@@ -27,7 +27,7 @@ pub fn Field.distance(self, point: Vec) -> F64 {
   clearance = @solid.clearance(point)
 
   // The measurement may be a voxel out, so it never decides where the surface is.
-  measured = @measured.at(point) - @spacing
+  measured = @measured.signed_at(point).abs() - @spacing
   if clearance < 0 { return min(clearance, -measured) }
   max(max(clearance, measured), (point - @bounds.closest_point(point)).length())
 }

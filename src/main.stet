@@ -1,27 +1,44 @@
-// melt SCENE
+// melt SCENE FOLDER
 import cli
 import io
+import parallel
 import printf
 import system
-import ./film
+import ./camera { Camera, View }
+import ./film { Frame }
+import ./folder
 import ./morph { Morph }
+import ./picture
+import ./render
 import ./report
 import ./scene
 import ./search
 import ./timeline
 
-// Melts each solid in SCENE into the next, and counts every frame's pieces, tunnels and cavities.
+// Melts each solid in SCENE into the next, prints every frame's pieces, tunnels and cavities, and
+// saves the frames in FOLDER, in place of any that are there.
 data Options {
   scene: cli.File,
+  folder: cli.File,
   frames: timeline.FrameCount = 48,  // how many frames to make, from 2 to 10000
-  grid: GridSize = 64,  // voxels along the longest side of the largest solid, from 8 to 256
-  tries: search.Tries = 100,  // the most alignments to try from each solid to the next
+  grid: GridSize = 64,               // voxels along the largest solid's longest side, from 8 to 256
+  tries: search.Tries = 100,         // the most alignments to try from each solid to the next
+  size: picture.Side = 512,          // each picture's width and height, from 64 to 4096 pixels
+  turn: camera.Turn = 15,            // how far the camera is around to the right, from -360 to 360
+  tilt: camera.Tilt = 28,            // how far the camera looks down, from -90 to 90
 }
 
 type GridSize = Int where 8 <= it <= 256
 
 Options is cli.Cli {
-  scene as "SCENE", frames as "--frames N", grid as "--grid N", tries as "--tries N"
+  scene as "SCENE",
+  folder as "FOLDER",
+  frames as "--frames N",
+  grid as "--grid N",
+  tries as "--tries N",
+  size as "--size N",
+  turn as "--turn DEGREES",
+  tilt as "--tilt DEGREES"
 }
 
 // The ways that a run can fail. Each holds the message for the user.
@@ -35,21 +52,49 @@ fn read_scene(path: Path) -> scene.Solids {
   }
 }
 
-fn run(options: Options) {
-  solids = read_scene(options.scene.path())
+fn measure(solids: scene.Solids, options: Options) -> Morph {
   if options.frames < solids.size {
     fail Failure.bad_scene("each solid needs a frame, so --frames must be at least {solids.size}")
   }
 
-  morph = Morph(solids, options.grid) catch empty {
+  Morph(solids, options.grid) catch empty {
     fail Failure.bad_scene(
       "{empty.name} has no voxels: nothing of it is left, or it needs a larger --grid"
     )
   }
+}
 
+fn save_pictures(morph: Morph, frames: [Frame], options: Options) {
+  out = options.folder.path()
+  if folder.has_as_frame(out, options.scene.path()) {
+    fail Failure.write_failed("the scene is named like a frame, and would be replaced")
+  }
+
+  view = Camera.fit(morph, frames, View(options.turn, options.tilt))
+  folder.prepare(out)
+
+  // A few at a time keep the cores busy, without holding every picture in memory.
+  batch = 4
+  for first in 0..frames.size by batch {
+    files = parallel.map(frames[first..].first_items(batch), frame => {
+      render.draw(morph.shape(frame.stage, frame.alignment), view, options.size).to_ppm()
+    })
+
+    for offset, ppm in files { folder.save_frame(out, first + offset, ppm) }
+  }
+}
+
+fn run(options: Options) {
+  solids = read_scene(options.scene.path())
+  morph = measure(solids, options)
   best = film.plan(morph, options.frames, options.tries)
   names = solids.map(solid => printf.replace_control_chars(solid.name))
-  io.write_stdout(report.text(names, best)) catch e { fail Failure.write_failed("{e}") }
+  {
+    save_pictures(morph, best.frames, options)
+    io.write_stdout(report.text(names, best))
+  } catch io.Error(e) {
+    fail Failure.write_failed("{e}")
+  }
 }
 
 // Prints the message on standard error, with any control characters escaped, and returns the code.

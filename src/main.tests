@@ -1,5 +1,5 @@
 // These tests run the real main on a simulated machine.
-import server/scenarios { CommandResult, run_command }
+import server/scenarios { CommandResult, read_file, read_file_bytes, run_command, write_file }
 import ./samples { ball, doughnut, scene_text }
 
 // Runs a test's commands on a machine that has a scene in the file "in".
@@ -20,7 +20,7 @@ test "a morph whose counts never change is called tear-free" with scenarios {
       Tear-free: all 3 frames have 1 piece, 1 tunnel and 0 cavities.
 
       """
-    expect run_command("in --grid 16 --frames 3") == CommandResult { stdout }
+    expect run_command("in out --size 64 --grid 16 --frames 3") == CommandResult { stdout }
   })
 }
 
@@ -42,18 +42,18 @@ test "a halfway shape with no hole makes frames offend, though the ends agree" w
         frame 4: tunnels go from 0 to 1
 
       """
-    expect run_command("in --grid 16 --frames 5") == CommandResult { stdout }
+    expect run_command("in out --size 64 --grid 16 --frames 5") == CommandResult { stdout }
   })
 }
 
 test "an empty solid, or too few frames for the solids, is refused" with scenarios {
   with_scene(scene_text([ball, "", ball]), () => {
-    expect run_command("in --grid 8 --frames 2") == CommandResult {
+    expect run_command("in out --size 64 --grid 8 --frames 2") == CommandResult {
       exit_code: 1,
       stderr: "melt: each solid needs a frame, so --frames must be at least 3\n",
     }
 
-    expect run_command("in --grid 8") == CommandResult {
+    expect run_command("in out --size 64 --grid 8") == CommandResult {
       exit_code: 1,
       stderr: "melt: s1 has no voxels: nothing of it is left, or it needs a larger --grid\n",
     }
@@ -62,10 +62,45 @@ test "an empty solid, or too few frames for the solids, is refused" with scenari
 
 test "a mistake in the scene exits with 1, and one in the command with 2" with scenarios {
   with_scene("solid a\nadd ball", () => {
-    expect run_command("in")
+    expect run_command("in out")
       == CommandResult { exit_code: 1, stderr: "melt: line 2: a ball needs a radius\n" }
-    expect run_command("x")
+    expect run_command("x out")
       == CommandResult { exit_code: 2, stderr: "melt: \"x\": no such file or folder\n" }
-    expect run_command("in --grid 7").exit_code == 2
+    expect run_command("in out --size 64 --grid 7").exit_code == 2
+  })
+}
+
+const quickly = "--size 64 --grid 10"
+
+test "a run replaces all of an earlier run's frames, and no other file" with scenarios {
+  with_scene(scene_text([ball, doughnut]), () => {
+    expect run_command("in out {quickly} --frames 6").exit_code == 0
+    first = read_file_bytes("out/frame-0000.ppm")
+    last = read_file_bytes("out/frame-0005.ppm")
+    expect first is some(ppm) and ppm.starts_with("P6\n64 64\n255\n") and first != last
+
+    write_file("out/frame-best.ppm", "mine")
+    expect run_command("in out {quickly} --frames 2").exit_code == 0
+    kept = [0, 1, 2, 3, 4, 5].filter(n => read_file_bytes("out/frame-000{n}.ppm") is not none)
+    expect kept == [0, 1]
+    expect read_file("out/frame-best.ppm") == "mine"
+  })
+}
+
+test "a mistake in the scene leaves the earlier frames alone" with scenarios {
+  with_scene(scene_text([ball, ""]), () => {
+    write_file("out/frame-0000.ppm", "earlier")
+    expect run_command("in out {quickly}").exit_code == 1
+    expect read_file("out/frame-0000.ppm") == "earlier"
+  })
+}
+
+test "frames that can't be saved exit with 3, and never replace the scene" with scenarios {
+  text = scene_text([ball, ball])
+  with_scene(text, () => {
+    write_file("out/frame-0000.ppm", text)
+    expect run_command("in in {quickly} --frames 2").exit_code == 3
+    expect run_command("out/frame-0000.ppm out {quickly} --frames 2").exit_code == 3
+    expect read_file("in") == text and read_file("out/frame-0000.ppm") == text
   })
 }

@@ -1,5 +1,6 @@
 // Blends a scene's distance fields into frames, and counts each frame on the grid.
 import parallel
+import shading { Rgb }
 import ./alignment { Alignment, Pose }
 import ./field { Field }
 import ./geometry { Bounds, Vec }
@@ -65,6 +66,14 @@ pub fn Shape.distance(self, point: Vec) -> F64 {
     :blended(blend) => {
       (1 - blend.share) * blend.from.distance(point) + blend.share * blend.to.distance(point)
     }
+  }
+}
+
+pub fn Shape.color(self) -> Rgb {
+  match self {
+    :supplied(field) => field.solid.color
+    :blended(blend) =>
+      blend.from.field.solid.color.mix(blend.to.field.solid.color, F32(blend.share))
   }
 }
 

@@ -3,7 +3,9 @@
 set -eu
 examples=$(dirname "$0")/../examples
 
-"$PROGRAM" "$examples/doughnut-mug.scene" > report
+"$PROGRAM" "$examples/doughnut-mug.scene" mug > report
 grep -qx '    0       1        1         0  doughnut' report
 grep -qx '   47       1        1         0  mug' report
 grep -qx 'Tear-free: all 48 frames have 1 piece, 1 tunnel and 0 cavities.' report
+[ "$(ls mug | wc -l)" -eq 48 ]
+[ "$(wc -c < mug/frame-0047.ppm)" -eq $((15 + 512 * 512 * 3)) ]
