@@ -5,6 +5,7 @@ import parallel
 import printf
 import system
 import ./camera { Camera, View }
+import ./caption
 import ./film { Frame }
 import ./folder
 import ./morph { Morph }
@@ -76,8 +77,11 @@ fn save_pictures(morph: Morph, frames: [Frame], options: Options) {
   // A few at a time keep the cores busy, without holding every picture in memory.
   batch = 4
   for first in 0..frames.size by batch {
-    files = parallel.map(frames[first..].first_items(batch), frame => {
-      render.draw(morph.shape(frame.stage, frame.alignment), view, options.size).to_ppm()
+    files = parallel.filled_by(min(batch, frames.size - first), offset => {
+      frame = frames[first + offset]
+      var drawn = render.draw(morph.shape(frame.stage, frame.alignment), view, options.size)
+      caption.add(edit drawn, frames, first + offset)
+      drawn.to_ppm()
     })
 
     for offset, ppm in files { folder.save_frame(out, first + offset, ppm) }

@@ -1,0 +1,51 @@
+// Writes a frame's number and counts on its picture, over a timeline of the whole morph.
+import shading { Rgb, vec2 }
+import ./film { Frame }
+import ./pen { Pen }
+import ./picture { Picture }
+import ./verdict
+
+const ink: Rgb = shading.srgb(0x33373d)
+const faint: Rgb = shading.srgb(0x9a9890)
+const alarm: Rgb = shading.srgb(0xd62f2f)
+
+pub fn add(edit picture: Picture, frames: [Frame], number: Size) {
+  Pen { color: faint, width: 0.0035 }.write(edit picture, "FRAME {number}", vec2(0.04, 0.04), 0.02)
+  add_counts(edit picture, frames, number)
+  add_timeline(edit picture, frames, number)
+}
+
+// A count is red while it isn't what the morph began with.
+fn add_counts(edit picture: Picture, frames: [Frame], number: Size) {
+  (now, first) = (frames[number].counts, frames[0].counts)
+  for (center, count, began, one, many) in [
+    (F32(0.19), now.pieces, first.pieces, "PIECE", "PIECES"),
+    (F32(0.49), now.tunnels, first.tunnels, "TUNNEL", "TUNNELS"),
+    (F32(0.80), now.cavities, first.cavities, "CAVITY", "CAVITIES"),
+  ] {
+    text = "{count} {if count == 1 { one } else { many }}"
+    height = min(0.026, 0.28 / pen.text_width(text, 1))
+    top_left = vec2(center - pen.text_width(text, height) / 2, 0.885)
+    color = if count == began { ink } else { alarm }
+    Pen { color, width: height / 6 }.write(edit picture, text, top_left, height)
+  }
+}
+
+// Supplied solids are gray dots, offending frames are red ticks, and this frame is a dark dot.
+fn add_timeline(edit picture: Picture, frames: [Frame], number: Size) {
+  places =
+    List.filled_by(frames.size, at => vec2(0.08 + 0.84 * F32(at) / F32(frames.size - 1), 0.955))
+  Pen { color: faint, width: 0.003 }.line(edit picture, places[0], places[frames.size - 1])
+  for at, frame in frames {
+    if frame.stage is :solid(_) {
+      Pen { color: faint, width: 0.014 }.line(edit picture, places[at], places[at])
+    }
+  }
+
+  tick = vec2(0, 0.014)
+  for at in verdict.offending_frames(frames.map(frame => frame.counts)) {
+    Pen { color: alarm, width: 0.005 }.line(edit picture, places[at] - tick, places[at] + tick)
+  }
+
+  Pen { color: ink, width: 0.02 }.line(edit picture, places[number], places[number])
+}
