@@ -6,6 +6,7 @@ import printf
 import system
 import ./camera { Camera, View }
 import ./caption
+import ./doubts
 import ./film { Frame }
 import ./folder
 import ./morph { Morph }
@@ -95,7 +96,7 @@ fn run(options: Options) {
   names = solids.map(solid => printf.replace_control_chars(solid.name))
   {
     save_pictures(morph, best.frames, options)
-    io.write_stdout(report.text(names, best))
+    io.write_stdout(report.text(names, best, doubts.find(morph, best)))
   } catch io.Error(e) {
     fail Failure.write_failed("{e}")
   }

@@ -104,3 +104,14 @@ test "frames that can't be saved exit with 3, and never replace the scene" with 
     expect read_file("in") == text and read_file("out/frame-0000.ppm") == text
   })
 }
+
+test "a tear that's hidden between frames gets a note after the verdict" with scenarios {
+  with_scene(scene_text([ball, "{ball} at 4 0 0"]), () => {
+    ending = """
+      Tear-free: all 2 frames have 1 piece, 0 tunnels and 0 cavities.
+      Note: the counts change briefly between frames 0 and 1. Try more --frames.
+
+      """
+    expect run_command("in out {quickly} --frames 2").stdout.ends_with(ending)
+  })
+}

@@ -1,18 +1,31 @@
 // Words the result for the user.
+import ./doubts { Doubt }
 import ./film { Film, Frame }
 import ./search { Search }
 import ./topology { Counts }
 import ./verdict
 
-// Returns how each leg was aligned, a row for each frame, and then the verdict.
-pub fn text(names: [Text], film: Film) -> Text {
+// Returns how each leg was aligned, a row for each frame, the verdict, and any doubts about it.
+pub fn text(names: [Text], film: Film, doubts: [Doubt]) -> Text {
   var legs = ""
   for leg, search in film.searches {
     legs.add("{names[leg]} into {names[leg + 1]}: {search_text(search)}\n")
   }
 
   counts = film.frames.map(frame => frame.counts)
-  "{legs}\n{table_text(names, film.frames)}\n{verdict_text(counts)}"
+  notes = doubts.map(doubt => "Note: {doubt_text(names, doubt)}\n").join("")
+  "{legs}\n{table_text(names, film.frames)}\n{verdict_text(counts)}{notes}"
+}
+
+fn doubt_text(names: [Text], doubt: Doubt) -> Text {
+  match doubt {
+    :coarse_grid(solid, finer) => {
+      "on a grid twice as fine, {names[solid]} has {counts_text(finer)}. Try a larger --grid."
+    }
+    :hidden_change(frame) => {
+      "the counts change briefly between frames {frame} and {frame + 1}. Try more --frames."
+    }
+  }
 }
 
 fn search_text(search: Search) -> Text {
@@ -52,7 +65,7 @@ fn verdict_text(frames: [Counts]) -> Text {
   lines
 }
 
-pub fn counts_text(counts: Counts) -> Text {
+fn counts_text(counts: Counts) -> Text {
   pieces = counts.pieces.with_noun("piece", "pieces")
   tunnels = counts.tunnels.with_noun("tunnel", "tunnels")
   "{pieces}, {tunnels} and {counts.cavities.with_noun("cavity", "cavities")}"
