@@ -22,12 +22,12 @@ import ./timeline
 data Options {
   scene: cli.File,
   folder: cli.File,
-  frames: timeline.FrameCount = 48,  // how many frames to make, from 2 to 10000
-  grid: GridSize = 64,               // voxels along the largest solid's longest side, from 8 to 256
+  frames: timeline.FrameCount = 48,  // how many frames to make
+  grid: GridSize = 64,               // voxels along the largest solid's longest side
   tries: search.Tries = 100,         // the most alignments to try from each solid to the next
-  size: picture.Side = 512,          // each picture's width and height, from 64 to 4096 pixels
-  turn: camera.Turn = 15,            // how far the camera is around to the right, from -360 to 360
-  tilt: camera.Tilt = 28,            // how far the camera looks down, from -90 to 90
+  size: picture.Side = 512,          // each picture's width and height, in pixels
+  turn: camera.Turn = 15,            // how far the camera is around to the right
+  tilt: camera.Tilt = 28,            // how far the camera looks down
 }
 
 type GridSize = Int where 8 <= it <= 256
