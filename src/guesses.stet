@@ -2,7 +2,7 @@
 import math { pi, tau }
 import random { Rng }
 import extra/space { Quat }
-import ./alignment { Alignment, as_supplied }
+import ./alignment { Alignment }
 import ./field { Field }
 import ./geometry { Vec, origin, up, vec }
 import ./holes { Hole }
@@ -20,9 +20,14 @@ const most_growth: F64 = 2
 
 // Returns the obvious alignments, with the solids as supplied first.
 pub fn first_guesses(from: Field, to: Field, spacing: F64) -> List<Guess> {
-  var guesses: List<Guess> = [Guess { idea: :supplied, alignment: as_supplied }]
   centered = Alignment { from: from.bounds.center(), to: to.bounds.center() }
-  guesses.push(Guess { idea: :centers, alignment: centered })
+
+  // This moves nothing, but a nudge will turn it about the solid, and not about a distant origin.
+  unmoved = Alignment { from: centered.from, to: centered.from }
+  var guesses: List<Guess> = [
+    Guess { idea: :supplied, alignment: unmoved },
+    Guess { idea: :centers, alignment: centered },
+  ]
 
   to_holes = holes.find(to, spacing)
   for from_hole in holes.find(from, spacing) {

@@ -1,10 +1,11 @@
+import ./geometry
 import ./samples { ball, doughnut, morph_of }
 
 const tilted_ring = "add ring at 1 0.5 0 radius 0.7 tube 0.3 axis 1 0.2 1"
 
 test "rings that tear as supplied are laid hole on hole" {
   search = align(morph_of([doughnut, tilted_ring]), 0, 8, 20)
-  expect search.tried[0].guess.alignment == alignment.as_supplied and search.tried[0].changes > 0
+  expect search.tried[0].guess.idea == :supplied and search.tried[0].changes > 0
   expect search.best.guess.idea == :holes and search.best.changes == 0
 }
 
@@ -28,6 +29,16 @@ test "a hopeless search uses all of its tries, half on nudges, and repeats exact
     == [false, false, false, true, true, true]
   expect search.best.changes > 0
   expect align(morph, 0, 8, 6).tried == search.tried
+}
+
+test "the first guess moves nothing, and its nudges stay close, however far off the origin is" {
+  morph = morph_of(["{ball} at 5000 0 0", "{ball} at 5001 0 0"])
+  first = align(morph, 0, 2, 1).best.guess
+  point = geometry.vec(5000, 1, 0)
+  expect (first.alignment.poses(0).1.undo(point) - point).length() < 1e-9
+
+  var rng = random.new(each(0..5))
+  expect (first.nudged(2, edit rng).alignment.poses(0).1.undo(point) - point).length() < 2
 }
 
 test "of attempts that change equally, the briefer tear wins, and then the earlier" {
