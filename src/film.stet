@@ -14,6 +14,12 @@ pub data Film { searches: List<Search>, frames: List<Frame> }
 // Every leg starts and ends on a supplied solid, so the best of each makes the best of the whole.
 pub fn plan(morph: Morph, frame_count: FrameCount, tries: Tries) -> Film {
   require 2 <= morph.fields.size <= frame_count
+  claim result.frames.size == frame_count
+  claim result.frames[0].stage == :solid(0)
+  claim result.frames[frame_count - 1].stage == :solid(morph.fields.size - 1)
+  claim every index in 0..morph.fields.size {
+    result.frames.any(frame => frame.stage == :solid(index))
+  }
 
   legs = morph.fields.size - 1
   searches = List.filled_by(legs, leg => {

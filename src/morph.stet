@@ -16,6 +16,11 @@ pub data EmptySolid { name: Text }
 
 // `voxels` is how many lie along the longest side of the largest solid.
 pub fn Morph.new(solids: Solids, voxels: Int) -> Morph {
+  claim if succeeds {
+    result.fields.size == solids.size
+      and every index, solid in solids { identical(result.fields[index].solid, solid) }
+  }
+
   bounds = solids.map(solid => solid.bounds())
   var longest: F64 = 0
   for box in bounds {
@@ -45,6 +50,10 @@ fn Posed.thickness(self) -> F64 { @field.thickness * @pose.scale }
 
 // `alignment` is that of the stage's leg. It has no effect on a supplied solid.
 pub fn Morph.shape(self, stage: Stage, alignment: Alignment) -> Shape {
+  claim if stage is :solid(index) {
+    result is :supplied(field) and identical(field, @fields[index])
+  }
+
   match stage {
     :solid(index) => :supplied(@fields[index])
     :melting(leg, step, steps) => {
@@ -61,6 +70,8 @@ fn ease(time: F64) -> F64 { time * time * (3 - 2 * time) }
 
 // Returns a number that's negative inside the shape, and is roughly the distance to its surface.
 pub fn Shape.distance(self, point: Vec) -> F64 {
+  claim if self is :supplied(field) { identical(result, field.solid.clearance(point)) }
+
   match self {
     :supplied(field) => field.solid.clearance(point)
     :blended(blend) => {
