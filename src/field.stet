@@ -28,8 +28,9 @@ pub fn Field.measure(take solid: Solid, bounds: Bounds, spacing: F64) -> Field? 
 pub fn Field.distance(self, point: Vec) -> F64 {
   clearance = @solid.clearance(point)
 
-  // The measurement may be a voxel out, so it never decides where the surface is.
-  measured = @measured.signed_at(point).abs() - @spacing
-  if clearance < 0 { return min(clearance, -measured) }
-  max(max(clearance, measured), (point - @bounds.closest_point(point)).length())
+  // The measurement may be a voxel out, so it never decides where the surface is. It's on the wrong
+  // side altogether in a part or a gap that's too thin for the grid, and is then ignored.
+  measured = @measured.signed_at(point)
+  if clearance < 0 { return min(clearance, measured + @spacing) }
+  max(max(clearance, measured - @spacing), (point - @bounds.closest_point(point)).length())
 }

@@ -55,3 +55,13 @@ test "a solid with no voxels has no field" {
   expect field_of("add ball radius 1; carve ball radius 1") is none
   expect field_of("add ball radius 0.01") is none
 }
+
+test "a speck that the grid misses is no deeper than it really is" {
+  field = measured("{samples.ball}; add ball at 4 0 0 radius 0.01")
+  expect field.distance(vec(4, 0, 0)).is_near(-0.01, 1e-9)
+}
+
+test "nor is a bubble that it misses any wider" {
+  field = measured("{samples.ball}; carve ball radius 0.01")
+  expect field.distance(geometry.origin).is_near(0.01, 1e-9)
+}
