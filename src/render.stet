@@ -31,7 +31,7 @@ pub fn draw(shape: Shape, camera: Camera, side: Side) -> Picture {
     camera,
     pixel: camera.span / F64(side),
     sun: (up * 0.6 + view.up * 0.4 - view.right * 0.45 - view.forward * 0.65).normalize_or_zero(),
-    distances: measure_for_light(shape, camera),
+    distances: measure_for_light(shape, camera, side),
   }
 
   rough = parallel.filled_by(side * side, at => studio.sample(side, at, 0.5, 0.5))
@@ -48,11 +48,12 @@ pub fn draw(shape: Shape, camera: Camera, side: Side) -> Picture {
   Picture { side, pixels }
 }
 
-fn measure_for_light(shape: Shape, camera: Camera) -> Distances? {
+// Soft shadows need no finer a grid than this, whatever grid the counts are made on.
+fn measure_for_light(shape: Shape, camera: Camera, side: Side) -> Distances? {
   bounds = shape.bounds()
   if bounds.is_empty() { return none }
   longest = bounds.size().max_abs_component()
-  spacing = max(longest / 80, camera.span / 160)
+  spacing = max(longest / 80, camera.span / F64(min(side / 2, 160)))
   Distances.measure(bounds.expand(8 * spacing), spacing, point => shape.distance(point))
 }
 
