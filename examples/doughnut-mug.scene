@@ -2,11 +2,11 @@
 
 solid doughnut
   color e0954a
-  add ring radius 0.95 tube 0.45 axis y
+  add ring radius 0.82 tube 0.38 axis y
 
 # A halfway shape: the mug before it's hollowed. Thin walls tear if they grow out of nothing.
 solid lump
-  color d9b9a0
+  color ead9b8
   add cylinder at -0.35 0 0 radius 0.9 height 2.1
   add ring at 0.7 0 0.05 radius 0.62 tube 0.16 axis y
 
