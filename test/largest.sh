@@ -1,0 +1,17 @@
+#!/bin/sh
+# Runs the built program with the largest grid, and with the largest pictures.
+set -eu
+
+cat > scene <<END
+solid ring
+  add ring radius 1 tube 0.3
+solid washer
+  add cylinder radius 1.3 height 0.4
+  carve cylinder radius 0.6 height 0.4
+END
+
+"$PROGRAM" scene out --grid 256 --frames 3 --size 64 > report
+tail -n 1 report | grep -qx 'Tear-free: all 3 frames have 1 piece, 1 tunnel and 0 cavities.'
+
+"$PROGRAM" scene out --grid 16 --frames 2 --size 4096 --tilt 0 > report
+[ "$(wc -c < out/frame-0001.ppm)" -eq $((17 + 4096 * 4096 * 3)) ]
