@@ -18,3 +18,20 @@
 4. I get the best attempt: no alignment that was tried changes the counts less.
 5. The pictures in the folder are those of the morph that was reported, and my other files are left
    alone.
+
+## Other rules that a user would notice
+- Frames are numbered from 0. Legs share them equally, and the earlier legs get any left over. There
+  have to be at least as many frames as solids.
+- A blend starts and ends slowly.
+- A voxel is solid if its center is inside. A supplied solid with no solid voxel is refused, but a
+  frame in between may be empty, and then has 0 pieces.
+- A scene's numbers are within a million of 0, and its sizes are at least 0.0001, so that voxels can
+  be told apart. A solid's name is one word.
+- The search stops early once it has no more changes than its two solids' own counts force. Of
+  attempts that change equally, the one with fewer frames unlike both solids wins, and then the
+  earlier. An alignment at most doubles or halves a solid's size.
+- The same scene and options always give the same output.
+- The camera is fitted to the whole morph, and doesn't move.
+- The report is printed after the pictures are saved. A run that's stopped while it saves leaves
+  some of its own frames, and none from an earlier run.
+- A scene that's in the folder under a frame's name is refused, since it would be replaced.
