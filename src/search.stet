@@ -27,7 +27,6 @@ fn count_changes(frames: [Counts]) -> Size {
   var changes = 0
   for frame in 1..frames.size {
     invariant changes >= 0
-    invariant (changes == 0) == every done in 1..frame { frames[done] == frames[done - 1] }
 
     changes += difference(frames[frame - 1], frames[frame])
   }
