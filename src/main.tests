@@ -115,3 +115,111 @@ test "a tear that's hidden between frames gets a note after the verdict" with sc
     expect run_command("in out {quickly} --frames 2").stdout.ends_with(ending)
   })
 }
+
+// Checks the whole report on a scene, whose lines are separated by semicolons.
+fn expect_report(lines: Str, options: Str, stdout: Str) {
+  with_scene(lines.replace("; ", "\n"), () => {
+    expect run_command("in out --size 64 {options}") == CommandResult { stdout }
+  })
+}
+
+const bowl = "add ball radius 1; carve ball radius 0.9 at 0 0 0.3"
+
+test "a bowl's sharp rim adds no pieces or tunnels" with scenarios {
+  stdout = """
+    bowl into doughnut: as supplied
+
+    frame  pieces  tunnels  cavities
+        0       1        0         0  bowl
+        1       1        1         0  doughnut
+
+    Not tear-free. Offending frames: 1
+      frame 1: tunnels go from 0 to 1
+
+    """
+  expect_report(
+    "solid bowl; {bowl}; solid doughnut; add ring radius 0.7 tube 0.3",
+    each("--frames 2", "--frames 2 --grid 96"),
+    stdout,
+  )
+}
+
+test "a bowl melts into itself without tearing" with scenarios {
+  stdout = """
+    bowl into again: as supplied
+
+    frame  pieces  tunnels  cavities
+        0       1        0         0  bowl
+        1       1        0         0
+        2       1        0         0
+        3       1        0         0  again
+
+    Tear-free: all 4 frames have 1 piece, 0 tunnels and 0 cavities.
+
+    """
+  expect_report("solid bowl; {bowl}; solid again; {bowl}", "--frames 4 --grid 32", stdout)
+}
+
+test "a teacup's one tunnel is its handle" with scenarios {
+  handle = "add ring at 1 0 -0.15 radius 0.45 tube 0.1 axis y"
+  teacup = "{ball}; {handle}; carve ball radius 0.82 at 0 0 0.34"
+  stdout = """
+    teacup into ball: as supplied
+
+    frame  pieces  tunnels  cavities
+        0       1        1         0  teacup
+        1       1        0         0  ball
+
+    Not tear-free. Offending frames: 1
+      frame 1: tunnels go from 1 to 0
+
+    """
+  expect_report("solid teacup; {teacup}; solid ball; {ball}", "--frames 2", stdout)
+}
+
+test "a bead with a wide, slanting bore has one tunnel" with scenarios {
+  bead = "{ball}; carve cylinder radius 0.76 height 3 axis 0.34 0.88 1"
+  stdout = """
+    bead into again: as supplied
+
+    frame  pieces  tunnels  cavities
+        0       1        1         0  bead
+        1       1        1         0  again
+
+    Tear-free: all 2 frames have 1 piece, 1 tunnel and 0 cavities.
+
+    """
+  expect_report("solid bead; {bead}; solid again; {bead}", "--frames 2", stdout)
+}
+
+test "a small hole in a bowl counts" with scenarios {
+  flowerpot = "{bowl}; carve cylinder radius 0.07 height 3"
+  stdout = """
+    bowl into flowerpot: as supplied
+
+    frame  pieces  tunnels  cavities
+        0       1        0         0  bowl
+        1       1        1         0  flowerpot
+
+    Not tear-free. Offending frames: 1
+      frame 1: tunnels go from 0 to 1
+
+    """
+  expect_report("solid bowl; {bowl}; solid flowerpot; {flowerpot}", "--frames 2", stdout)
+}
+
+test "a small piece and a small hollow count" with scenarios {
+  (pea, bubble) = ("add ball radius 0.06", "{ball}; carve ball radius 0.08")
+  stdout = """
+    bowl-and-pea into bubble: as supplied
+
+    frame  pieces  tunnels  cavities
+        0       2        0         0  bowl-and-pea
+        1       1        0         1  bubble
+
+    Not tear-free. Offending frames: 1
+      frame 1: pieces go from 2 to 1, cavities go from 0 to 1
+
+    """
+  expect_report("solid bowl-and-pea; {bowl}; {pea}; solid bubble; {bubble}", "--frames 2", stdout)
+}
