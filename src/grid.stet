@@ -42,5 +42,7 @@ pub fn Grid.point_at(self, at: Int) -> Vec {
 
 // A voxel is solid if `field` is negative at its center.
 pub fn Grid.counts(self, field: fn(Vec) -> F64) -> Counts {
-  Voxels(@width, @depth, @height, (x, y, z) => field(@point(x, y, z)) < 0).counts()
+  Voxels(@width, @depth, @height, (x, y, z) => {
+    if field(@point(x, y, z)) < 0 { :solid } else { :air }
+  }).counts()
 }
