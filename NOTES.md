@@ -1,30 +1,33 @@
 # Notes
 
 ## Open questions about the spec
-- **Which frames offend?** Here, each frame whose counts differ from those of the frame before it.
-  So a tunnel that is shut from frame 10 to frame 14 lists frames 10 and 15.
-- **Does a tear between two frames count?** Here it doesn't, since the spec measures frames. More
-  frames look more closely.
-- **When do two voxels touch?** Here, a solid voxel is a whole cube, so two that share only a corner
-  are one piece, and air passes only through faces.
+None.
 
 ## Rules that must always hold
-1. The first and last frames show exactly the solids that I supplied, where I put them, whichever
-   alignment wins. Each halfway shape gets a frame of its own too.
-2. Every frame's pieces, tunnels and cavities are the true whole numbers for its voxels, and the
-   edge of the grid never cuts a shape short.
+1. The first and last frames show exactly the solids that I supplied, sharp rims included, where I
+   put them, whichever alignment wins. Each halfway shape gets a frame of its own too.
+2. Pieces, tunnels and cavities are whole numbers measured on the grid, by the same rule for every
+   frame, and the edge of the grid never cuts a shape short.
 3. A morph is called tear-free only if its counts never change. Otherwise every offending frame is
    listed, and no other.
 4. I get the best attempt: no alignment that was tried changes the counts less.
 5. The pictures in the folder are those of the morph that was reported, and my other files are left
    alone.
+6. Real features count: a hole, gap or hollow that's at least four voxels wide, and a part that's at
+   least two voxels thick.
 
 ## Other rules that a user would notice
+- A frame offends if its counts differ from those of the frame before it. So a tunnel that is shut
+  from frame 10 to frame 14 lists frames 10 and 15.
 - Frames are numbered from 0. Legs share them equally, and the earlier legs get any left over. There
   have to be at least as many frames as solids.
 - A blend starts and ends slowly.
-- A voxel is solid if its center is inside. A supplied solid with no solid voxel is refused, but a
-  frame in between may be empty, and then has 0 pieces.
+- A voxel is solid if its center is inside. If a wall passes between two neighbors' centers, the
+  nearer one is solid too. A voxel is coat if it isn't solid, and the shape is within one voxel of
+  its center along x, y or z.
+- A voxel is a whole cube, so two that share only a corner touch, and air passes only through faces.
+- A supplied solid with no voxel's center inside it is refused, but a frame in between may be empty,
+  and then has 0 pieces.
 - A scene's numbers are within a million of 0, and its sizes are at least 0.0001, so that voxels can
   be told apart. A solid's name is one word.
 - The search stops early once it has no more changes than its two solids' own counts force. Of

@@ -14,7 +14,7 @@ test "a tear that falls between two frames is noticed" {
 }
 
 test "a hole that the grid misses is noticed" {
-  pierced = "{ball}; carve cylinder radius 0.06 height 3"
+  pierced = "{ball}; carve cylinder radius 0.15 height 3"
   expect doubts_about([ball, pierced], 2)
     == [:coarse_grid(1, Counts { pieces: 1, tunnels: 1, cavities: 0 })]
 }

@@ -1,5 +1,6 @@
 // The voxel grid. For a given spacing there's one endless lattice, and a Grid is a window on it, so
 // a shape gets the same voxels from any window that holds it.
+import ./coat { Fill }
 import ./geometry { Bounds, Vec, vec }
 import ./topology { Counts, Voxels }
 
@@ -40,9 +41,78 @@ pub fn Grid.point_at(self, at: Int) -> Vec {
   @point(at % @width, at / @width % @depth, at / @width / @depth)
 }
 
-// A voxel is solid if `field` is negative at its center.
-pub fn Grid.counts(self, field: fn(Vec) -> F64) -> Counts {
-  Voxels(@width, @depth, @height, (x, y, z) => {
-    if field(@point(x, y, z)) < 0 { :solid } else { :air }
-  }).counts()
+// Counts the shape that's where `clearance` is negative. Outside the shape, `clearance` mustn't
+// overstate the distance to it, or a thin wall could be missed.
+pub fn Grid.counts(self, clearance: fn(Vec) -> F64) -> Counts {
+  fills = @fills(clearance)
+  [_, row, layer] = @strides()
+  Voxels(@width, @depth, @height, (x, y, z) => fills[x + y * row + z * layer]).counts()
+}
+
+// Wherever the shape meets the line between two neighbors' centers, the voxel that's nearer to it
+// is solid, and the other is at least coat. So a thin wall can't slip between two voxels.
+fn Grid.fills(self, clearance: fn(Vec) -> F64) -> List<Fill> {
+  [_, row, layer] = @strides()
+  var fills = List.filled(@size(), Fill.air)
+
+  // Each column's clearance, in the last layer that it was sampled in.
+  var latest = List.filled(layer, F64(0))
+  for z in 0..@height {
+    for y in 0..@depth {
+      for x in 0..@width {
+        column = x + y * row
+        at = column + z * layer
+        here = clearance(@point(x, y, z))
+        if here < 0 { fills[at] = :solid }
+
+        if x > 0 {
+          @fill_pair(edit fills, clearance, (at, here), (at - 1, latest[column - 1]))
+        }
+
+        if y > 0 {
+          @fill_pair(edit fills, clearance, (at, here), (at - row, latest[column - row]))
+        }
+
+        if z > 0 {
+          @fill_pair(edit fills, clearance, (at, here), (at - layer, latest[column]))
+        }
+
+        latest[column] = here
+      }
+    }
+  }
+
+  fills
+}
+
+// A voxel's index, and the clearance at its center.
+type Sample = (Int, F64)
+
+// This runs three times for each voxel, and nearly always returns at once.
+inline fn Grid.fill_pair(
+  self,
+  edit fills: [Fill],
+  clearance: fn(Vec) -> F64,
+  a: Sample,
+  b: Sample,
+) {
+  ((near, least), (far, most)) = if a.1 < b.1 { (a, b) } else { (b, a) }
+  if most < 0 or (least >= 0 and least + most >= @spacing) { return }
+  if least < 0 or has_wall(clearance, @point_at(near), least, @point_at(far), most, halvings) {
+    fills[near] = :solid
+    if fills[far] is :air { fills[far] = :coat }
+  }
+}
+
+// A wall is found if it's more than 1/32 of a voxel thick.
+const halvings = 5
+
+// Looks for the shape between two points outside it, whose clearances are `at_a` and `at_b`.
+fn has_wall(clearance: fn(Vec) -> F64, a: Vec, at_a: F64, b: Vec, at_b: F64, depth: Int) -> Bool {
+  if depth == 0 or at_a + at_b >= (b - a).length() { return false }
+  middle = a.mix(b, 0.5)
+  at_middle = clearance(middle)
+  at_middle < 0
+    or has_wall(clearance, a, at_a, middle, at_middle, depth - 1)
+    or has_wall(clearance, middle, at_middle, b, at_b, depth - 1)
 }
