@@ -17,7 +17,7 @@ pub fn find(morph: Morph, film: Film) -> List<Doubt> {
   for frame in film.frames {
     :solid(index) = frame.stage else continue
     shape = morph.shape(frame.stage, frame.alignment)
-    finer = Grid.covering(shape.bounds(), morph.spacing / 2).counts(point => shape.distance(point))
+    finer = Grid.covering(shape.bounds(), morph.spacing / 2).counts(point => shape.clearance(point))
     if finer != frame.counts { found.push(:coarse_grid(index, finer)) }
   }
 

@@ -25,9 +25,10 @@ pub fn Field.measure(take solid: Solid, bounds: Bounds, spacing: F64) -> Field? 
 
 // Returns the distance to the surface, negative inside. Its sign is exactly that of the solid's
 // clearance, and outside it's never less than the distance to the bounds.
-pub fn Field.distance(self, point: Vec) -> F64 {
-  clearance = @solid.clearance(point)
+pub fn Field.distance(self, point: Vec) -> F64 { @distance_given(point, @solid.clearance(point)) }
 
+// The same, for a caller that already has the solid's clearance at `point`.
+pub fn Field.distance_given(self, point: Vec, clearance: F64) -> F64 {
   // The measurement may be a voxel out, so it never decides where the surface is. It's on the wrong
   // side altogether in a part or a gap that's too thin for the grid, and is then ignored.
   measured = @measured.signed_at(point)

@@ -36,7 +36,7 @@ pub fn Morph.new(solids: Solids, voxels: Int) -> Morph {
   Morph { fields, spacing }
 }
 
-// The shape in one frame. Counts and pictures are both made from its `distance`.
+// The shape in one frame. Pictures are made from its `distance`, and counts from its `clearance`.
 pub type Shape = supplied(read Field) | blended(Blend)
 
 // `share` runs from 0, for all of `from`, to 1.
@@ -44,7 +44,9 @@ pub type Blend { from: Posed, to: Posed, share: F64 }
 
 type Posed { field: read Field, pose: Pose }
 
-fn Posed.distance(self, point: Vec) -> F64 { @field.distance(@pose.undo(point)) * @pose.scale }
+// This is in the supplied solid's own scale.
+fn Posed.distance(self, point: Vec) -> F64 { @field.distance(@pose.undo(point)) }
+
 fn Posed.bounds(self) -> Bounds { @pose.move_bounds(@field.bounds) }
 fn Posed.thickness(self) -> F64 { @field.thickness * @pose.scale }
 
@@ -74,10 +76,36 @@ pub fn Shape.distance(self, point: Vec) -> F64 {
 
   match self {
     :supplied(field) => field.solid.clearance(point)
-    :blended(blend) => {
-      (1 - blend.share) * blend.from.distance(point) + blend.share * blend.to.distance(point)
-    }
+    :blended(blend) => blend.mix(blend.from.distance(point), blend.to.distance(point))
   }
+}
+
+// Returns a number that's negative just where `distance` is, but never overlooks a thin wall.
+pub fn Shape.clearance(self, point: Vec) -> F64 {
+  claim if self is :supplied(field) { identical(result, field.solid.clearance(point)) }
+
+  match self {
+    :supplied(field) => field.solid.clearance(point)
+    :blended(blend) => blend.clearance(point)
+  }
+}
+
+fn Blend.clearance(self, point: Vec) -> F64 {
+  (in_from, in_to) = (@from.pose.undo(point), @to.pose.undo(point))
+  (from, to) = (@from.field.solid.clearance(in_from), @to.field.solid.clearance(in_to))
+
+  // A blend has all that's in both solids, and nothing that's in neither.
+  if (from < 0) == (to < 0) { return @mix(from, to) }
+
+  // A field jumps at a wall that was too thin to measure, so it says nothing of what lies beyond
+  // the surface of the solid that the point is outside.
+  distance = @mix(@from.field.distance_given(in_from, from), @to.field.distance_given(in_to, to))
+  min(distance, max(from * @from.pose.scale, to * @to.pose.scale))
+}
+
+// Blends two lengths, each of which is in its own solid's scale.
+fn Blend.mix(self, from: F64, to: F64) -> F64 {
+  (1 - @share) * (from * @from.pose.scale) + @share * (to * @to.pose.scale)
 }
 
 pub fn Shape.color(self) -> Rgb {
@@ -108,5 +136,5 @@ fn Blend.bounds(self) -> Bounds {
 
 pub fn Morph.counts(self, stage: Stage, alignment: Alignment) -> Counts {
   shape = @shape(stage, alignment)
-  Grid.covering(shape.bounds(), @spacing).counts(point => shape.distance(point))
+  Grid.covering(shape.bounds(), @spacing).counts(point => shape.clearance(point))
 }

@@ -39,6 +39,17 @@ test "no blend reaches past its bounds" {
   }
 }
 
+test "a blend that's counted is the very shape that's drawn" {
+  morph = morph_of([each(doughnut, "{ball}; carve ball radius 0.95 at 0 0 0.1"), cup], 12)
+  twisted = Alignment { to: vec(0.5, 0, 0.3), turn: vec(1, 0.5, 0), growth: 0.6 }
+  shape = morph.shape(:melting(0, each(1..6), 6), each(as_supplied, twisted))
+  fine = Grid.covering(shape.bounds(), morph.spacing / 2)
+  for at in 0..fine.size() {
+    point = fine.point_at(at)
+    expect (shape.clearance(point) < 0) == (shape.distance(point) < 0)
+  }
+}
+
 test "a solid with no voxels is refused by name" {
   expect morph_of([ball, "add ball radius 0.01"]) fails EmptySolid { name: "s1" }
   expect morph_of(["", ""]) fails EmptySolid { name: "s0" }
