@@ -17,8 +17,16 @@ pub fn find(field: Field, spacing: F64) -> List<Hole> {
   axes.flat_map(axis => seen_along(field, axis, spacing)).sorted_by(hole => -hole.radius)
 }
 
-// The rays that pass through one gap in a silhouette, and those that strike its rim.
-data Gap { rays: Int = 0, starts: Vec = geometry.origin, rim_rays: Int = 0, rim_depths: F64 = 0 }
+// The rays that pass through one gap in a silhouette, and those that strike its rim. It's wide
+// if a coat of one voxel would leave it open. Otherwise it's too fine for the grid, as in the
+// counts.
+data Gap {
+  rays: Int = 0,
+  starts: Vec = geometry.origin,
+  rim_rays: Int = 0,
+  rim_depths: F64 = 0,
+  is_wide: Bool = false,
+}
 
 // Casts a square of parallel rays through the solid, and finds the gaps that its silhouette
 // encloses.
@@ -50,13 +58,16 @@ fn seen_along(field: Field, axis: Vec, spacing: F64) -> List<Hole> {
     edit gap = gaps.get_or_insert(regions.find(ray), Gap {})
     gap.rays += 1
     gap.starts += start
-    for beside in [ray - 1, ray + 1, ray - side, ray + side] {
+    neighbors = [ray - 1, ray + 1, ray - side, ray + side]
+    if neighbors.all(beside => depths[beside] is none) { gap.is_wide = true }
+    for beside in neighbors {
       depth = depths[beside] else continue
       gap.rim_rays += 1
       gap.rim_depths += depth
     }
   }
 
+  gaps.retain((_, gap) => gap.is_wide)
   gaps.map((_, gap) => Hole {
     center: gap.starts / F64(gap.rays) + axis * (gap.rim_depths / F64(gap.rim_rays)),
     axis,
