@@ -15,3 +15,16 @@ tail -n 1 report | grep -qx 'Tear-free: all 3 frames have 1 piece, 1 tunnel and 
 
 "$PROGRAM" scene out --grid 16 --frames 2 --size 4096 --tilt 0 > report
 [ "$(wc -c < out/frame-0001.ppm)" -eq $((17 + 4096 * 4096 * 3)) ]
+
+# The finer the grid, the more voxels lie along a sharp rim.
+cat > scene <<END
+solid bowl
+  add ball radius 1
+  carve ball radius 0.9 at 0 0 0.3
+solid doughnut
+  add ring radius 0.7 tube 0.3
+END
+
+"$PROGRAM" scene out --grid 256 --frames 2 --size 64 > report
+grep -qx '    0       1        0         0  bowl' report
+tail -n 1 report | grep -qx '  frame 1: tunnels go from 0 to 1'
