@@ -21,8 +21,8 @@ That takes about ten seconds, saves frame-0000.ppm to frame-0047.ppm, and prints
 
 A morph that tears, such as examples/ball-doughnut.scene, still gets its best attempt, and ends:
 
-    Not tear-free. Offending frames: 29
-      frame 29: tunnels go from 0 to 1
+    Not tear-free. Offending frames: 30
+      frame 30: tunnels go from 0 to 1
 
 Each picture has its counts, in red while they differ from the first frame's, and a timeline with
 the offending frames in red. **An earlier run's frame-NNNN.ppm files in the folder are removed.**
@@ -54,8 +54,22 @@ and a `ring` the `radius` of its center line and that of its `tube`. A part's ce
 unless you say. The `axis` of a ring or a cylinder is `x`, `y`, `z` or three numbers, and z if it's
 left out. z is up, x is to the right, and y is away from you.
 
-Thin walls tend to tear when they grow out of nothing, so a doughnut seldom melts straight into a
+Thin walls tend to tear when they grow out of nothing, so a doughnut may not melt straight into a
 mug. Give it a halfway shape, such as the mug before it's hollowed.
+
+## What's too fine to count
+
+**A piece, tunnel or cavity counts only if it's still there when the shape is given a coat of paint
+one voxel thick.** So pieces that the coat joins are one, and a hole that it plugs or a hollow that
+it fills isn't counted. Nor is anything that the coat alone makes, as when it closes a C into an O.
+The rule is the same for every frame, for the search and for the notes. The pictures get no coat.
+
+A voxel is the largest solid's longest side divided by `--grid`. These are the rule's limits:
+- A hole, gap or hollow counts if it's at least four voxels wide. A narrower one may be taken as
+  closed, depending on how it lies on the grid, and under two voxels it usually is.
+- A part counts if it's at least two voxels thick. A thinner wire or speck may be broken up or
+  missed. A wall is seen down to 1/32 of a voxel, so sharp rims are counted right, unless they
+  taper at only a degree or two.
 
 ## How it aligns
 
@@ -66,7 +80,8 @@ cavities come or go wins. The search isn't exhaustive, so it can miss a tear-fre
 
 The verdict is about the frames and their grid. Pictures are drawn from the smooth field, so they can
 show a hole that's too small for the grid. A `Note:` follows the verdict if a grid twice as fine
-counts a supplied solid differently, or if spot checks between tear-free frames find a change.
+counts a supplied solid differently, or if spot checks between tear-free frames find a change. A
+hole that's under a voxel wide is usually too fine for that grid too, and then gets no note.
 
 ## What's proved, and what's tested
 
@@ -82,8 +97,12 @@ Proved:
 
 Only tested:
 - The counts: against homology worked out another way on blocks of noise, and on known solids.
+  Those include sharp rims, sharp creases and the smallest features that have to count, at random
+  angles, both as supplied and in blends.
+- That a blend is counted as the same shape that's drawn.
 - That the grid and the picture hold all of each frame.
 - That only an earlier run's frames are removed. Files other than the scene and the folder are out
   of the program's reach, which is checked at run time.
 
-The scripts in test/ run the examples and the largest sizes. slow/ has one for the most frames.
+The scripts in test/ run the examples and the largest sizes. slow/ has one for the most frames,
+and one that counts a bowl at every grid from 32 to 256.
