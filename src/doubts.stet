@@ -2,7 +2,6 @@
 // the user, but the verdict stays with the frames and their grid.
 import parallel
 import ./film { Film }
-import ./grid { Grid }
 import ./morph { Morph }
 import ./timeline
 import ./topology { Counts }
@@ -16,8 +15,7 @@ pub fn find(morph: Morph, film: Film) -> List<Doubt> {
   var found = List<Doubt>()
   for frame in film.frames {
     :solid(index) = frame.stage else continue
-    shape = morph.shape(frame.stage, frame.alignment)
-    finer = Grid.covering(shape.bounds(), morph.spacing / 2).counts(point => shape.clearance(point))
+    finer = morph.shape(frame.stage, frame.alignment).counts(morph.spacing / 2)
     if finer != frame.counts { found.push(:coarse_grid(index, finer)) }
   }
 

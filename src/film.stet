@@ -21,6 +21,20 @@ pub fn plan(morph: Morph, frame_count: FrameCount, tries: Tries) -> Film {
     result.frames.any(frame => frame.stage == :solid(index))
   }
 
+  // Each frame's counts are those of its own shape, on the morph's one grid.
+  claim every frame in result.frames {
+    frame.counts == morph.shape(frame.stage, frame.alignment).counts(morph.spacing)
+  }
+
+  // Each blend is aligned as in the attempt that its leg's search kept.
+  claim result.searches.size == morph.fields.size - 1
+  claim every frame in result.frames {
+    if frame.stage is :melting(leg, _, _) {
+      leg < result.searches.size
+        and identical(frame.alignment, result.searches[leg].best.guess.alignment)
+    }
+  }
+
   legs = morph.fields.size - 1
   searches = List.filled_by(legs, leg => {
     search.align(morph, leg, timeline.steps_in_leg(leg, legs, frame_count), tries)

@@ -56,6 +56,12 @@ pub fn Morph.shape(self, stage: Stage, alignment: Alignment) -> Shape {
     result is :supplied(field) and identical(field, @fields[index])
   }
 
+  claim if stage is :melting(leg, _, _) {
+    result is :blended(blend)
+      and identical(blend.from.field, @fields[leg])
+      and identical(blend.to.field, @fields[leg + 1])
+  }
+
   match stage {
     :solid(index) => :supplied(@fields[index])
     :melting(leg, step, steps) => {
@@ -134,7 +140,11 @@ fn Blend.bounds(self) -> Bounds {
   geometry.overlap(either, geometry.overlap(near_from, near_to))
 }
 
+// The one rule by which every shape is counted, on voxels that are `spacing` wide.
+pub fn Shape.counts(self, spacing: F64) -> Counts {
+  Grid.covering(@bounds(), spacing).counts(point => @clearance(point))
+}
+
 pub fn Morph.counts(self, stage: Stage, alignment: Alignment) -> Counts {
-  shape = @shape(stage, alignment)
-  Grid.covering(shape.bounds(), @spacing).counts(point => shape.clearance(point))
+  @shape(stage, alignment).counts(@spacing)
 }
