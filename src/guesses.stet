@@ -15,11 +15,20 @@ pub table Idea | words: Str {
 
 pub data Guess { idea: Idea, alignment: Alignment, is_nudged: Bool = false }
 
+// The pair doesn't glide, turn or grow, and the report says so.
+pub spec fn Guess.is_as_supplied(self) -> Bool {
+  @idea == :supplied
+    and not @is_nudged
+    and identical(@alignment, Alignment { from: @alignment.from, to: @alignment.from })
+}
+
 // Beyond this, either way, the frames in between would dwarf the solids at the ends.
 const most_growth: F64 = 2
 
 // Returns the obvious alignments, with the solids as supplied first.
 pub fn first_guesses(from: Field, to: Field, spacing: F64) -> List<Guess> {
+  claim result.size > 0 and result[0].is_as_supplied()
+
   centered = Alignment { from: from.bounds.center(), to: to.bounds.center() }
 
   // This moves nothing, but a nudge will turn it about the solid, and not about a distant origin.
