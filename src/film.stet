@@ -11,6 +11,18 @@ pub data Frame { stage: Stage, alignment: Alignment, counts: Counts }
 // There's a search for each leg.
 pub data Film { searches: List<Search>, frames: List<Frame> }
 
+// Whether a leg's frames change just as much as its best attempt's score says, and no more than
+// they would with any alignment that was tried.
+spec fn Film.has_best_attempt(self, morph: Morph, leg: Size) -> Bool {
+  first = timeline.frame_of_solid(leg, @searches.size, @frames.size)
+  last = timeline.frame_of_solid(leg + 1, @searches.size, @frames.size)
+  if not (leg < @searches.size and 0 <= first < last < @frames.size) { return false }
+  changes = search.changes_in(@frames[first..last + 1].map(frame => frame.counts))
+  changes == @searches[leg].best.changes and every attempt in @searches[leg].tried {
+    attempt.is_fairly_scored(morph, leg, last - first) and changes <= attempt.changes
+  }
+}
+
 // Every leg starts and ends on a supplied solid, so the best of each makes the best of the whole.
 pub fn plan(morph: Morph, frame_count: FrameCount, tries: Tries) -> Film {
   require 2 <= morph.fields.size <= frame_count
@@ -34,6 +46,8 @@ pub fn plan(morph: Morph, frame_count: FrameCount, tries: Tries) -> Film {
         and identical(frame.alignment, result.searches[leg].best.guess.alignment)
     }
   }
+
+  claim every leg in 0..result.searches.size { result.has_best_attempt(morph, leg) }
 
   legs = morph.fields.size - 1
   searches = List.filled_by(legs, leg => {

@@ -12,17 +12,40 @@ pub fn steps_in_leg(leg: Size, legs: Size, frames: FrameCount) -> Size {
   (frames - 1) / legs + Int(leg < (frames - 1) % legs)
 }
 
+// The number of the frame that shows a supplied solid, which ends one leg and starts the next.
+pub spec fn frame_of_solid(index: Int, legs: Int, frames: Int) -> Int {
+  if legs <= 0 {
+    0
+  } else {
+    index * ((frames - 1) / legs) + min(index, (frames - 1) % legs)
+  }
+}
+
+// Whether a leg has all of its steps, in order, from one solid's frame to the next one's.
+pub spec fn has_leg(shown: [Stage], leg: Size, legs: Size, frames: FrameCount) -> Bool {
+  first = frame_of_solid(leg, legs, frames)
+  last = frame_of_solid(leg + 1, legs, frames)
+  0 <= first < last < shown.size
+    and last - first == steps_in_leg(leg, legs, frames)
+    and shown[first] == :solid(leg)
+    and shown[last] == :solid(leg + 1)
+    and every at in first + 1..last { shown[at] == :melting(leg, at - first, last - first) }
+}
+
 // Returns what each frame shows.
 pub fn stages(solids: Size, frames: FrameCount) -> List<Stage> {
   require 2 <= solids <= frames
   claim result.size == frames
   claim result[0] == :solid(0) and result[frames - 1] == :solid(solids - 1)
   claim every index in 0..solids { result.has(:solid(index)) }
+  claim every leg in 0..solids - 1 { has_leg(result, leg, solids - 1, frames) }
 
   legs = solids - 1
   var shown: List<Stage> = [:solid(0)]
   for leg in 0..legs {
-    invariant shown.size == 1 + leg * ((frames - 1) / legs) + min(leg, (frames - 1) % legs)
+    invariant shown.size == 1 + frame_of_solid(leg, legs, frames)
+    invariant shown[shown.size - 1] == :solid(leg)
+    invariant every done in 0..leg { has_leg(shown, done, legs, frames) }
 
     steps = steps_in_leg(leg, legs, frames)
     for step in 1..steps { shown.push(:melting(leg, step, steps)) }
