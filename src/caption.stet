@@ -9,10 +9,11 @@ const ink: Rgb = shading.srgb(0x33373d)
 const faint: Rgb = shading.srgb(0x9a9890)
 const alarm: Rgb = shading.srgb(0xd62f2f)
 
-pub fn add(edit picture: Picture, frames: [Frame], number: Size) {
+pub fn add(take picture: Picture, frames: [Frame], number: Size) -> Picture {
   Pen { color: faint, width: 0.0035 }.write(edit picture, "FRAME {number}", vec2(0.04, 0.04), 0.02)
   add_counts(edit picture, frames, number)
   add_timeline(edit picture, frames, number)
+  picture
 }
 
 // A count is red while it isn't what the morph began with.

@@ -11,9 +11,7 @@ fn captioned(tunnels: [Int], number: Size) -> List<Rgb> {
     counts: Counts { pieces: 1, tunnels: count, cavities: count % 2 },
   })
 
-  var picture = Picture { side, pixels: List.filled(side * side, shading.white) }
-  add(edit picture, frames, number)
-  picture.pixels
+  add(Picture { side, pixels: List.filled(side * side, shading.white) }, frames, number).pixels
 }
 
 fn count_rows(pixels: [Rgb]) -> [Rgb] { pixels[220 * side..238 * side] }

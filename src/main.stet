@@ -66,7 +66,35 @@ fn measure(solids: scene.Solids, options: Options) -> Morph {
   }
 }
 
+// Whether this file shows a frame's own shape and caption, through the whole morph's one camera.
+spec fn is_picture_of(
+  ppm: [u8],
+  morph: Morph,
+  frames: [Frame],
+  number: Size,
+  options: Options,
+) -> Bool {
+  frame = frames.get(number) else return false
+  view = Camera.fit(morph, frames, View(options.turn, options.tilt))
+  drawn = render.draw(morph.shape(frame.stage, frame.alignment), view, options.size)
+  ppm == caption.add(drawn, frames, number).to_ppm()
+}
+
 fn save_pictures(morph: Morph, frames: [Frame], options: Options) {
+  claim before folder.save_frame(_, number, ppm) {
+    0 <= number < frames.size and is_picture_of(ppm, morph, frames, number, options)
+  }
+
+  claim if succeeds {
+    every number in 0..frames.size { folder.save_frame(_, number, _) returned _ }
+  }
+
+  // Two runs' frames are never mixed, and the scene is never cleared away with them.
+  claim before folder.save_frame(_, _, _) { folder.prepare returned _ }
+  claim before folder.prepare(_) {
+    folder.has_as_frame returned false and not folder.save_frame called
+  }
+
   out = options.folder.path()
   if folder.has_as_frame(out, options.scene.path()) {
     fail Failure.write_failed("the scene is named like a frame, and would be replaced")
@@ -78,18 +106,54 @@ fn save_pictures(morph: Morph, frames: [Frame], options: Options) {
   // A few at a time keep the cores busy, without holding every picture in memory.
   batch = 4
   for first in 0..frames.size by batch {
+    invariant every number in 0..min(first, frames.size) {
+      folder.save_frame(_, number, _) returned _
+    }
+
     files = parallel.filled_by(min(batch, frames.size - first), offset => {
       frame = frames[first + offset]
-      var drawn = render.draw(morph.shape(frame.stage, frame.alignment), view, options.size)
-      caption.add(edit drawn, frames, first + offset)
-      drawn.to_ppm()
+      drawn = render.draw(morph.shape(frame.stage, frame.alignment), view, options.size)
+      caption.add(drawn, frames, first + offset).to_ppm()
     })
 
-    for offset, ppm in files { folder.save_frame(out, first + offset, ppm) }
+    for offset, ppm in files {
+      invariant every number in 0..first + offset { folder.save_frame(_, number, _) returned _ }
+
+      folder.save_frame(out, first + offset, ppm)
+    }
   }
 }
 
 fn run(options: Options) {
+  // There's one film, of the scene's own solids, and made as the options ask.
+  claim film.plan.calls.size <= 1
+  claim before Morph.new(_, voxels) { voxels == options.grid }
+  claim before film.plan(morph, frame_count, tries) {
+    frame_count == options.frames
+      and tries == options.tries
+      and any scene.parse(_) returned solids {
+        morph.fields.size == solids.size
+          and every index, solid in solids { identical(morph.fields[index].solid, solid) }
+      }
+  }
+
+  // Its frames are the ones that are saved.
+  claim before save_pictures(morph, frames, asked) {
+    identical(asked, options) and any film.plan(planned, _, _) returned best {
+      identical(planned, morph) and identical(best.frames, frames)
+    }
+  }
+
+  // It's also the one that's reported, once they're all saved.
+  claim before report.text(_, reported, _) {
+    any film.plan(_, _, _) returned best { identical(best, reported) }
+  }
+
+  claim before io.write_stdout(_) { save_pictures returned _ }
+  claim if succeeds {
+    any report.text(_, _, _) returned text { io.printed() == text.bytes }
+  }
+
   solids = read_scene(options.scene.path())
   morph = measure(solids, options)
   best = film.plan(morph, options.frames, options.tries)
