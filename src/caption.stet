@@ -9,7 +9,22 @@ const ink: Rgb = shading.srgb(0x33373d)
 const faint: Rgb = shading.srgb(0x9a9890)
 const alarm: Rgb = shading.srgb(0xd62f2f)
 
+spec fn is_written(wanted: [u8]) -> Bool {
+  any Pen.write(_, _, text, _, _) returned _ { text.bytes == wanted }
+}
+
+spec fn is_count_written(count: Size, one: Str, many: Str) -> Bool {
+  is_written("{count} {if count == 1 { one } else { many }}")
+}
+
 pub fn add(take picture: Picture, frames: [Frame], number: Size) -> Picture {
+  // It writes this frame's own number and counts, and nothing else.
+  claim Pen.write.calls.size == 4
+  claim is_written("FRAME {number}")
+  claim is_count_written(frames[number].counts.pieces, "PIECE", "PIECES")
+  claim is_count_written(frames[number].counts.tunnels, "TUNNEL", "TUNNELS")
+  claim is_count_written(frames[number].counts.cavities, "CAVITY", "CAVITIES")
+
   Pen { color: faint, width: 0.0035 }.write(edit picture, "FRAME {number}", vec2(0.04, 0.04), 0.02)
   add_counts(edit picture, frames, number)
   add_timeline(edit picture, frames, number)

@@ -64,5 +64,13 @@ pub fn plan(morph: Morph, frame_count: FrameCount, tries: Tries) -> Film {
     Frame { stage, alignment, counts: morph.counts(stage, alignment) }
   })
 
+  // The frames of a leg are the very ones that its best attempt was scored on.
+  prove every leg in 0..legs {
+    first = timeline.frame_of_solid(leg, legs, frame_count)
+    last = timeline.frame_of_solid(leg + 1, legs, frame_count)
+    counts = frames[first..last + 1].map(frame => frame.counts)
+    search.are_counts_along(counts, morph, leg, last - first, searches[leg].best.guess.alignment)
+  }
+
   Film { searches, frames }
 }

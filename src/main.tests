@@ -1,6 +1,10 @@
 // These tests run the real main on a simulated machine.
+import shading
 import server/scenarios { CommandResult, read_file, read_file_bytes, run_command, write_file }
+import ./alignment
+import ./picture { Picture }
 import ./samples { ball, doughnut, scene_text }
+import ./topology { Counts }
 
 // Runs a test's commands on a machine that has a scene in the file "in".
 fn with_scene(text: Str, commands: fn()) {
@@ -222,4 +226,72 @@ test "a small piece and a small hollow count" with scenarios {
 
     """
   expect_report("solid bowl-and-pea; {bowl}; {pea}; solid bubble; {bubble}", "--frames 2", stdout)
+}
+
+// From level the floor is hidden, so whatever isn't the backdrop is the shape or its caption.
+const from_level = "--size 128 --turn 0 --tilt 0"
+const backdrop: List<u8> = [0xf4, 0xf1, 0xea]
+
+// Returns some rows of a picture that's 128 pixels wide, with three bytes for each pixel.
+fn rows_of(ppm: [u8], top: Int, bottom: Int) -> List<u8> {
+  copy ppm.last_items(128 * 128 * 3)[top * 128 * 3..bottom * 128 * 3]
+}
+
+fn saved_frame(number: Int) -> List<u8> {
+  read_file_bytes("out/frame-{number.zero_pad(4)}.ppm") else panic("frame {number} is missing")
+}
+
+// Returns how far across the picture the shape's middle is, and how wide it is, in pixels.
+fn middle_and_width(ppm: [u8]) -> (F64, F64) {
+  pixels = rows_of(ppm, 59, 60).chunks(3).map(pixel => pixel != backdrop)
+  left = pixels.find(true) else return (0, 0)
+  width = pixels.count(is_shape => is_shape)
+  (F64(left) + F64(width) / 2, F64(width))
+}
+
+test "the saved pictures show the alignment that was reported" with scenarios {
+  // As supplied, the ball would vanish in between. Center on center, it glides across whole.
+  with_scene(scene_text([ball, "{ball} at 4 0 0"]), () => {
+    stdout = run_command("in out {from_level} --grid 12 --frames 6").stdout
+    expect stdout.starts_with(
+      "s0 into s1: center on center (2 alignments tried; 0 changes, against 2 as supplied)\n"
+    )
+
+    (start, diameter) = middle_and_width(saved_frame(0))
+    (end, _) = middle_and_width(saved_frame(5))
+    expect diameter > 30 and (end - start).is_near(2 * diameter, 3)
+    for number, share in [0, 0.104, 0.352, 0.648, 0.896, 1] {
+      (middle, width) = middle_and_width(saved_frame(number))
+      expect middle.is_near(start + share * (end - start), 1) and width.is_near(diameter, 1)
+    }
+  })
+}
+
+// Reads the frames back from the report's table. A caption shows no alignment, and of a stage it
+// only shows whether it's a supplied solid.
+fn printed_frames(stdout: Str) -> List<Frame> {
+  stdout.lines().filter_map(line => {
+    cells = line.words().list()
+    [_, pieces, tunnels, cavities] =
+      cells.first_items(4).filter_map(cell => cell.to_int()) else return none
+    Frame {
+      stage: if cells.size > 4 { :solid(0) } else { :melting(0, 1, 2) },
+      alignment: alignment.as_supplied,
+      counts: Counts { pieces, tunnels, cavities },
+    }
+  })
+}
+
+test "each saved picture has the caption and timeline of its own row in the report" with scenarios {
+  with_scene(scene_text([doughnut, ball, "{ball}; carve ball radius 0.6"]), () => {
+    frames = printed_frames(run_command("in out {from_level} --grid 16 --frames 10").stdout)
+    expect frames.size == 10
+
+    blank = Picture { side: 128, pixels: List.filled(128 * 128, shading.srgb(0xf4f1ea)) }
+    for number in 0..10 {
+      (saved, expected) = (saved_frame(number), caption.add(blank, frames, number).to_ppm())
+      expect rows_of(saved, 0, 12) == rows_of(expected, 0, 12)
+      expect rows_of(saved, 108, 128) == rows_of(expected, 108, 128)
+    }
+  })
 }

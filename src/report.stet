@@ -7,6 +7,9 @@ import ./verdict
 
 // Returns how each leg was aligned, a row for each frame, the verdict, and any doubts about it.
 pub fn text(names: [Text], film: Film, doubts: [Doubt]) -> Text {
+  claim result.contains(verdict_text(film.frames.map(frame => frame.counts)))
+  claim result.contains(table_text(names, film.frames))
+
   var legs = ""
   for leg, search in film.searches {
     legs.add("{names[leg]} into {names[leg + 1]}: {search_text(search)}\n")
@@ -29,6 +32,12 @@ fn doubt_text(names: [Text], doubt: Doubt) -> Text {
 }
 
 fn search_text(search: Search) -> Text {
+  // The kept attempt's score is set against the first one's, which is always as supplied.
+  claim if search.tried.size > 1 {
+    kept = search.best.changes.with_noun("change", "changes")
+    result.ends_with("; {kept}, against {search.tried[0].changes} as supplied)")
+  }
+
   guess = search.best.guess
   how = guess.idea.words + if guess.is_nudged { ", then nudged" } else { "" }
   if search.tried.size == 1 { return how }
@@ -54,11 +63,25 @@ fn table_text(names: [Text], frames: [Frame]) -> Text {
 fn cell(number: Int, width: Size) -> Text { "{number}".pad_start(width) }
 
 fn verdict_text(frames: [Counts]) -> Text {
+  claim result.starts_with("Tear-free") == every frame in frames { frame == frames[0] }
+
+  // Otherwise it lists just the offending frames, and then each one has a line.
+  claim if not result.starts_with("Tear-free") {
+    offending = verdict.offending_frames(frames)
+    numbers = offending.map(frame => "{frame}").join(", ")
+    result.starts_with("Not tear-free. Offending frames: {numbers}\n")
+      and every frame in offending { result.contains("  frame {frame}: ") }
+  }
+
   :torn(offending) = verdict.judge(frames)
     else return "Tear-free: all {frames.size} frames have {counts_text(frames[0])}.\n"
 
   var lines = "Not tear-free. Offending frames: {offending.map(frame => "{frame}").join(", ")}\n"
-  for frame in offending {
+  spec heading = lines
+  for at, frame in offending {
+    invariant lines.starts_with(heading)
+    invariant every listed in offending[..at] { lines.contains("  frame {listed}: ") }
+
     lines.add("  frame {frame}: {change_text(frames[frame - 1], frames[frame])}\n")
   }
 

@@ -77,6 +77,7 @@ fn count_changes(frames: [Counts]) -> Size {
 pub type Search { pub readonly tried: List<Attempt>, pub readonly best: Attempt }
   claim any attempt in @tried { identical(attempt, @best) }
   claim every attempt in @tried { @best.changes <= attempt.changes }
+  claim @tried.size > 0 and @tried[0].guess.is_as_supplied()
 
 fn Search.record(edit self, attempt: Attempt) {
   claim identical(@tried, old @tried + [attempt])
@@ -91,7 +92,6 @@ pub fn align(morph: Morph, leg: Size, steps: Size, tries: Tries) -> Search {
   claim 1 <= result.tried.size <= tries
 
   claim every attempt in result.tried { attempt.is_fairly_scored(morph, leg, steps) }
-  claim result.tried[0].guess.is_as_supplied()
 
   (from, to) = (morph.fields[leg], morph.fields[leg + 1])
   start = morph.counts(:solid(leg), alignment.as_supplied)
@@ -104,7 +104,6 @@ pub fn align(morph: Morph, leg: Size, steps: Size, tries: Tries) -> Search {
   first = measure(morph, leg, steps, start, end, obvious[0])
   var search = Search { tried: [first], best: first }, rng = random.new(1)
   while search.tried.size < tries and search.best.changes > difference(start, end) {
-    invariant search.tried.size > 0 and search.tried[0].guess.is_as_supplied()
     invariant every attempt in search.tried { attempt.is_fairly_scored(morph, leg, steps) }
 
     guess = obvious.get(search.tried.size) else search.best.guess.nudged(size, edit rng)

@@ -11,6 +11,8 @@ pub fn offending_frames(frames: [Counts]) -> List<Int> {
     if frames[frame] != frames[frame - 1] { result.has(frame) }
   }
 
+  claim every at in 1..result.size { result[at - 1] < result[at] }
+
   var offending = List<Int>()
   for frame in 1..frames.size {
     if frames[frame] != frames[frame - 1] { offending.push(frame) }
