@@ -295,3 +295,32 @@ test "each saved picture has the caption and timeline of its own row in the repo
     }
   })
 }
+
+// Returns how many pieces, tunnels and cavities come or go in the report's table.
+fn printed_changes(stdout: Str) -> Int {
+  rows = printed_frames(stdout).map(frame => frame.counts)
+  var changes = 0
+  for at in 1..rows.size {
+    (was, now) = (rows[at - 1], rows[at])
+    changes += (now.pieces - was.pieces).abs() + (now.tunnels - was.tunnels).abs()
+    changes += (now.cavities - was.cavities).abs()
+  }
+
+  changes
+}
+
+test "the report's two scores are those of its table, and of the table with no search"
+    with scenarios {
+  // The three attempts all score differently, so none could pass for another.
+  with_scene(scene_text([doughnut, "add ring at 4 0 0 radius 0.7 tube 0.3"]), () => {
+    command = "in out --size 64 --grid 16 --frames 9 --tries"
+    as_supplied = run_command("{command} 1").stdout
+    centered = run_command("{command} 3").stdout
+    searched = run_command("{command} 20").stdout
+    expect as_supplied.starts_with("s0 into s1: as supplied\n")
+    expect [as_supplied, centered, searched].map(stdout => printed_changes(stdout)) == [8, 4, 0]
+    expect searched.starts_with(
+      "s0 into s1: hole on hole (3 alignments tried; 0 changes, against 8 as supplied)\n"
+    )
+  })
+}
