@@ -7,18 +7,46 @@ const suffix = ".ppm"
 fn frame_name(number: Int) -> Text { "{prefix}{number.zero_pad(4)}{suffix}" }
 
 fn is_frame_name(name: Str) -> Bool {
+  claim result
+    == (name.size == 14
+      and name.starts_with("frame-")
+      and name.ends_with(".ppm")
+      and every at in 6..10 { '0' <= name[at] <= '9' })
+
   digits = name.strip_prefix(prefix)?.strip_suffix(suffix) else return false
   digits.size == 4 and digits.bytes.all(digit => digit.is_digit())
+}
+
+fn path_in(folder: Path, name: Str) -> Path { "{folder}/{name}" }
+
+// Whether every frame among these names has been removed.
+spec fn are_cleared(folder: Path, names: [Text]) -> Bool {
+  every name in names {
+    if is_frame_name(name) {
+      any io.remove(path, _) returned _ { path == path_in(folder, name) }
+    }
+  }
 }
 
 // Makes the folder, and removes an earlier run's frames, which would otherwise play on after a
 // shorter morph's last frame.
 pub fn prepare(folder: Path) {
-  claim before io.remove(_, _) { last is_frame_name(_) returned true }
+  claim before io.remove(path, _) {
+    last is_frame_name(name) returned true and path == path_in(folder, name)
+  }
+
+  claim if succeeds {
+    any io.list_names(listed) returned names { listed == folder and are_cleared(folder, names) }
+  }
+
+  claim never uses files except [files.read, io.make_folders, io.remove]
 
   io.make_folders(folder)
-  for name in io.list_names(folder) {
-    if is_frame_name(name) { io.remove("{folder}/{name}", durable: false) }
+  names = io.list_names(folder)
+  for at, name in names {
+    invariant are_cleared(folder, names[..at])
+
+    if is_frame_name(name) { io.remove(path_in(folder, name), durable: false) }
   }
 }
 
@@ -26,12 +54,19 @@ pub fn prepare(folder: Path) {
 pub fn has_as_frame(folder: Path, file: Path) -> Bool {
   io.exists(folder)
     and io.list_names(folder)
-      .any(name => is_frame_name(name) and io.is_same_file("{folder}/{name}", file))
+      .any(name => is_frame_name(name) and io.is_same_file(path_in(folder, name), file))
 }
 
 // A frame can be made again, so it isn't worth syncing.
 pub fn save_frame(folder: Path, number: Int, ppm: [u8]) {
-  io.save("{folder}/{frame_name(number)}", ppm, durable: false)
+  claim before io.save(path, contents, _) {
+    path == path_in(folder, frame_name(number)) and contents == ppm
+  }
+
+  claim if succeeds { io.save returned _ }
+  claim never uses files except [io.save]
+
+  io.save(path_in(folder, frame_name(number)), ppm, durable: false)
 }
 
 expect [0, 9999].all(number => is_frame_name(frame_name(number)))

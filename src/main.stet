@@ -17,6 +17,9 @@ import ./scene
 import ./search
 import ./timeline
 
+// Nothing else changes a file.
+claim never uses files except [files.read, folder.prepare, folder.save_frame]
+
 // Melts each solid in SCENE into the next, prints every frame's pieces, tunnels and cavities, and
 // saves the frames in FOLDER, in place of any that are there.
 data Options {

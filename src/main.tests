@@ -1,6 +1,8 @@
 // These tests run the real main on a simulated machine.
 import shading
-import server/scenarios { CommandResult, read_file, read_file_bytes, run_command, write_file }
+import server/scenarios {
+  CommandResult, DiskFault, read_file, read_file_bytes, run_command, set_disk_fault, write_file,
+}
 import ./alignment
 import ./picture { Picture }
 import ./samples { ball, doughnut, scene_text }
@@ -88,6 +90,22 @@ test "a run replaces all of an earlier run's frames, and no other file" with sce
     kept = [0, 1, 2, 3, 4, 5].filter(n => read_file_bytes("out/frame-000{n}.ppm") is not none)
     expect kept == [0, 1]
     expect read_file("out/frame-best.ppm") == "mine"
+  })
+}
+
+test "if the disk fails, there's no report, and two runs' frames aren't mixed" with scenarios {
+  // The first fault comes as the folder is made, and the second as the first frame is written.
+  (fault, frames_left) = each((DiskFault.error, 3), (DiskFault.full, 0))
+  with_scene(scene_text([ball, ball]), () => {
+    frames = [0, 1, 2].map(number => "out/frame-000{number}.ppm")
+    others: List<Text> = ["out/frame-00000.ppm", "out/frame-0000.png", "out/old/frame-0000.ppm"]
+    for path in frames + others { write_file(path, "earlier") }
+
+    set_disk_fault(fault, checks_next_run: false)
+    ran = run_command("in out {quickly} --frames 2")
+    expect (ran.exit_code, ran.stdout) == (3, "")
+    expect frames.filter_map(path => read_file(path)) == List.filled(frames_left, "earlier")
+    expect others.all(path => read_file(path) == "earlier")
   })
 }
 
