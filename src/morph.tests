@@ -1,5 +1,6 @@
 import ./alignment { as_supplied }
 import ./geometry { vec }
+import ./random_morphs
 import ./samples { ball, cup, doughnut, morph_of }
 
 test "halfway between two balls is a ball of the middle size" {
@@ -53,4 +54,35 @@ test "a blend that's counted is the very shape that's drawn" {
 test "a solid with no voxels is refused by name" {
   expect morph_of([ball, "add ball radius 0.01"]) fails EmptySolid { name: "s1" }
   expect morph_of(["", ""]) fails EmptySolid { name: "s0" }
+}
+
+test "a random morph's bounds hold all of every frame" {
+  trial = random_morphs.trial(each(0..200))
+  for frame in trial.frames {
+    points = trial.points_in(frame)
+    if frame.stage is :solid(_) { expect points.size >= 30 }
+    for point in points { expect trial.shape(frame).bounds().contains_point(point) }
+  }
+}
+
+test "nothing of a random morph lies beyond its grid, and a wider one counts the same" {
+  trial = random_morphs.trial(each(0..200))
+  for frame in trial.frames {
+    (shape, spacing) = (trial.shape(frame), trial.morph.spacing)
+    around = Bounds.from_points(trial.points_in(frame)).union(shape.bounds()).expand(4 * spacing)
+    wide = Grid.covering(around, spacing)
+    expect wide.counts(point => shape.clearance(point)) == frame.counts
+
+    // The grid's outermost voxels are all beyond the shape, so there's room for its coat.
+    grid = Grid.covering(shape.bounds(), spacing)
+    window = Bounds {
+      low: grid.point(0, 0, 0),
+      high: grid.point(grid.width - 1, grid.depth - 1, grid.height - 1),
+    }
+
+    centers = List.filled_by(wide.size(), at => wide.point_at(at))
+    for point in trial.points_in(frame) + centers.filter(point => shape.distance(point) < 0) {
+      expect window.expand(-1e-9).contains_point(point)
+    }
+  }
 }
