@@ -53,7 +53,7 @@ fn extent(shape: Shape, spacing: F64, view: View) -> (Bounds, F64) {
   var seen = nowhere, lowest = F64.infinity()
   for at in 0..grid.size() {
     point = grid.point_at(at)
-    if shape.distance(point) < spacing {
+    if shape.clearance(point) < spacing {
       seen = seen.expand_to_point(view.project(point))
       lowest = min(lowest, point.z)
     }
