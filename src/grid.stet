@@ -98,7 +98,8 @@ inline fn Grid.fill_pair(
 ) {
   ((near, least), (far, most)) = if a.1 < b.1 { (a, b) } else { (b, a) }
   if most < 0 or (least >= 0 and least + most >= @spacing) { return }
-  if least < 0 or has_wall(clearance, @point_at(near), least, @point_at(far), most, halvings) {
+  if least < 0
+      or find_wall(clearance, @point_at(near), least, @point_at(far), most, halvings) is not none {
     fills[near] = :solid
     if fills[far] is :air { fills[far] = :coat }
   }
@@ -107,12 +108,20 @@ inline fn Grid.fill_pair(
 // A wall is found if it's more than 1/32 of a voxel thick.
 const halvings = 5
 
-// Looks for the shape between two points outside it, whose clearances are `at_a` and `at_b`.
-fn has_wall(clearance: fn(Vec) -> F64, a: Vec, at_a: F64, b: Vec, at_b: F64, depth: Int) -> Bool {
-  if depth == 0 or at_a + at_b >= (b - a).length() { return false }
+// Returns a point of the shape between two points outside it, whose clearances are `at_a` and
+// `at_b`, if one turns up within `depth` halvings.
+pub fn find_wall(
+  clearance: fn(Vec) -> F64,
+  a: Vec,
+  at_a: F64,
+  b: Vec,
+  at_b: F64,
+  depth: Int,
+) -> Vec? {
+  if depth == 0 or at_a + at_b >= (b - a).length() { return none }
   middle = a.mix(b, 0.5)
   at_middle = clearance(middle)
-  at_middle < 0
-    or has_wall(clearance, a, at_a, middle, at_middle, depth - 1)
-    or has_wall(clearance, middle, at_middle, b, at_b, depth - 1)
+  if at_middle < 0 { return middle }
+  find_wall(clearance, a, at_a, middle, at_middle, depth - 1)
+    else find_wall(clearance, middle, at_middle, b, at_b, depth - 1)
 }

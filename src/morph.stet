@@ -36,7 +36,7 @@ pub fn Morph.new(solids: Solids, voxels: Int) -> Morph {
   Morph { fields, spacing }
 }
 
-// The shape in one frame. Pictures are made from its `distance`, and counts from its `clearance`.
+// The shape in one frame. Its `distance` defines it, and it's counted and drawn by its `clearance`.
 pub type Shape = supplied(read Field) | blended(Blend)
 
 // `share` runs from 0, for all of `from`, to 1.

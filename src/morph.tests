@@ -86,3 +86,14 @@ test "nothing of a random morph lies beyond its grid, and a wider one counts the
     }
   }
 }
+
+test "a random morph's clearance is negative just where its distance is" {
+  trial = random_morphs.trial(each(0..100))
+  for frame in trial.frames {
+    shape = trial.shape(frame)
+    grid = Grid.covering(shape.bounds(), trial.morph.spacing)
+    for point in trial.points_in(frame) + List.filled_by(grid.size(), at => grid.point_at(at)) {
+      expect (shape.clearance(point) < 0) == (shape.distance(point) < 0)
+    }
+  }
+}

@@ -4,6 +4,7 @@ import shading { Rgb }
 import ./camera { Camera }
 import ./distances { Distances }
 import ./geometry { Bounds, Vec, up, vec }
+import ./grid
 import ./morph { Shape }
 import ./picture { Picture, Side }
 
@@ -76,6 +77,9 @@ fn Studio.sample(self, side: Side, at: Int, across: F64, down: F64) -> Rgb {
   backdrop.mix(@floor_color(through), fade)
 }
 
+// A wall is drawn if it's more than 1/512 of a pixel thick.
+const halvings = 8
+
 // Only a change of sign is a hit, so a ray passes through faces that were carved away.
 fn Studio.first_hit(self, through: Vec) -> Vec? {
   if @bounds.is_empty() { return none }
@@ -83,16 +87,24 @@ fn Studio.first_hit(self, through: Vec) -> Vec? {
   reach = @bounds.size().length() / 2 + @pixel
   start = through + forward * ((@bounds.center() - through).dot(forward) - reach)
 
-  var outside: F64 = 0, depth: F64 = 0
+  var outer = start, at_outer = F64.infinity(), depth: F64 = 0
   while depth < 2 * reach {
-    distance = @shape.distance(start + forward * depth)
-    if distance < 0 {
-      (inner, outer) = (start + forward * depth, start + forward * outside)
-      return distances.crossing(point => @shape.distance(point), inner, outer)
+    here = start + forward * depth
+    clearance = @shape.clearance(here)
+
+    // A step is at least half a pixel, so it may have passed right through a thin wall.
+    struck = if clearance < 0 {
+      some(here)
+    } else {
+      grid.find_wall(point => @shape.clearance(point), outer, at_outer, here, clearance, halvings)
     }
 
-    outside = depth
-    depth += max(0.9 * distance, @pixel / 2)
+    if struck is some(inner) {
+      return distances.crossing(point => @shape.clearance(point), inner, outer)
+    }
+
+    (outer, at_outer) = (here, clearance)
+    depth += max(0.9 * clearance, @pixel / 2)
   }
 
   none
@@ -111,7 +123,7 @@ fn Studio.surface_color(self, point: Vec) -> Rgb {
 
 fn Studio.slope(self, point: Vec, axis: Vec) -> F64 {
   step = axis * (@pixel / 2)
-  @shape.distance(point + step) - @shape.distance(point - step)
+  @shape.clearance(point + step) - @shape.clearance(point - step)
 }
 
 fn Studio.floor_color(self, through: Vec) -> Rgb {

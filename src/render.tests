@@ -2,7 +2,9 @@ import ./alignment { Alignment }
 import ./camera { View }
 import ./film
 import ./morph { Morph }
+import ./random_morphs
 import ./samples { ball, cup, doughnut, morph_of }
+import ./timeline
 
 const side: Side = 64
 
@@ -67,4 +69,35 @@ test "a shape that has vanished leaves only the backdrop" {
   morph = morph_of([ball, "add ball radius 1 at 9 0 0"])
   shape = morph.shape(:melting(0, 1, 2), alignment.as_supplied)
   expect draw(shape, level_camera(morph), side).pixels.all(is_backdrop)
+}
+
+test "a brim that's too thin to have a voxel is drawn whole, supplied or blended" {
+  // It faces the camera, and a pixel is about 0.06 wide.
+  brim = "add cylinder radius 1 height {each(0.05, 0.005)} axis y"
+  morph = morph_of(["add ball radius 0.3; {brim}", "add ball radius 0.4; {brim}"])
+  camera = level_camera(morph)
+  shape = morph.shape(each(timeline.stages(2, 4)), alignment.as_supplied)
+  pixels = draw(shape, camera, side).pixels
+  for at in 0..side * side {
+    point = camera.point((F64(at % side) + 0.5) / 64, (F64(at / side) + 0.5) / 64)
+    past_rim = point.x.hypot(point.z) - 1
+    if past_rim.abs() > camera.span / 64 { expect is_backdrop(pixels[at]) == (past_rim > 0) }
+  }
+}
+
+test "a ray stops at or before every point of a random morph" {
+  seed = each(0..200)
+  trial = random_morphs.trial(seed)
+  camera = Camera.fit(trial.morph, trial.frames, View(seed * 47 % 721 - 360, seed * 29 % 181 - 90))
+  for frame in trial.frames {
+    shape = trial.shape(frame)
+    pixel = camera.span / 512
+    studio = Studio { shape, bounds: shape.bounds(), camera, pixel, sun: up, distances: none }
+    for point in trial.points_in(frame) {
+      // A ray that only grazes the shape may miss it.
+      deeper = point + camera.view.forward * pixel
+      if shape.distance(deeper) >= 0 or shape.distance(point.mix(deeper, 0.5)) >= 0 { continue }
+      expect studio.first_hit(point) is some(hit) and (hit - deeper).dot(camera.view.forward) <= 0
+    }
+  }
 }
