@@ -33,3 +33,14 @@ test "a wire that's too thin to have a voxel stays in the picture as it swings r
   expect morph.shape(stages[1], alignment).distance(tip) < 0
   expect Camera.fit(morph, frames, View(90, 0)).shows(tip)
 }
+
+test "turning takes the camera around to the right, and tilting has it look down" {
+  (turn, tilt, right, forward) = each(
+    (0, 0, vec(1, 0, 0), vec(0, 1, 0)),
+    (90, 0, vec(0, 1, 0), vec(-1, 0, 0)),
+    (0, 90, vec(1, 0, 0), vec(0, 0, -1)),
+  )
+
+  view = View(turn, tilt)
+  expect (view.right - right).length() < 1e-12 and (view.forward - forward).length() < 1e-12
+}

@@ -27,6 +27,25 @@ test "a count is red only while it differs, and the timeline always shows the te
   expect has_red(timeline_rows(pixels))
 }
 
+test "only the count that differs is red" {
+  changed = each(0..3)
+  began = Counts { pieces: 1, tunnels: 1, cavities: 1 }
+  now = [
+    Counts { ..began, pieces: 2 },
+    Counts { ..began, tunnels: 2 },
+    Counts { ..began, cavities: 2 },
+  ][changed]
+  frames =
+    [began, now].map(counts => Frame { stage: :solid(0), alignment: alignment.as_supplied, counts })
+  pixels = add(Picture { side, pixels: List.filled(side * side, shading.white) }, frames, 1).pixels
+  for third in 0..3 {
+    is_red = count_rows(pixels)
+      .chunks(side)
+      .any(row => has_red(row[third * side / 3..(third + 1) * side / 3]))
+    expect is_red == (third == changed)
+  }
+}
+
 test "every digit looks different, and a huge count can be written" {
   shown =
     [0, 1, 2, 3, 4, 5, 6, 7, 8, 9, 123_456_789].map(n => copy count_rows(captioned([n, n], 0)))

@@ -69,7 +69,12 @@ pub fn save_frame(folder: Path, number: Int, ppm: [u8]) {
   io.save(path_in(folder, frame_name(number)), ppm, durable: false)
 }
 
-expect [0, 9999].all(number => is_frame_name(frame_name(number)))
+test "every frame has a name of its own, and they sort in order" {
+  for number in 0..10_000 {
+    expect is_frame_name(frame_name(number))
+    if number > 0 { expect frame_name(number - 1) < frame_name(number) }
+  }
+}
 
 expect not ["frame-1.ppm", "frame-best.ppm", "frame-0001.ppm.bak", "a-frame-0001.ppm"].any(
   name => is_frame_name(name)

@@ -1,3 +1,4 @@
+import shading
 import ./alignment { as_supplied }
 import ./geometry { vec }
 import ./random_morphs
@@ -96,4 +97,28 @@ test "a random morph's clearance is negative just where its distance is" {
       expect (shape.clearance(point) < 0) == (shape.distance(point) < 0)
     }
   }
+}
+
+test "a blend's bounds allow for the depth of a solid that has been scaled up" {
+  // Along the line through two balls, the bounds have the least to spare.
+  morph = morph_of([ball, "{ball} at {each(1.5, 2.5, 4.0)} 0 0"], 32)
+  shape = morph.shape(:melting(0, each(1..8), 8), Alignment { growth: each(0.5, 2.0) })
+  for at in -400..1000 {
+    point = vec(F64(at) / 100, 0, 0)
+    if shape.distance(point) < 0 { expect shape.bounds().contains_point(point) }
+  }
+}
+
+test "a supplied solid has its own color, and a blend's is nearest to the nearer solid's" {
+  morph = morph_of(["color ff0000; {ball}", "color 0000ff; {ball}"])
+  colors = timeline.stages(2, 4).map(stage => morph.shape(stage, as_supplied).color())
+  expect colors[0] == shading.srgb(0xff0000) and colors[3] == shading.srgb(0x0000ff)
+  expect colors[1].r > colors[1].b > 0 and colors[2].b > colors[2].r > 0
+}
+
+test "a voxel is the largest solid's longest side divided by the grid" {
+  rod = "add cylinder radius 1 height 6 axis {each("x", "y", "z")}"
+  var parts: List<Str> = [ball, doughnut]
+  parts.insert(each(0..3), rod)
+  expect morph_of(parts, 12).spacing.is_near(0.5, 1e-9)
 }
