@@ -18,3 +18,9 @@ test "a hole that the grid misses is noticed" {
   expect doubts_about([ball, pierced], 2)
     == [:coarse_grid(1, Counts { pieces: 1, tunnels: 1, cavities: 0 })]
 }
+
+test "the moments between frames are checked with the alignment that was kept" {
+  // As supplied, the ball would vanish.
+  morph = morph_of([ball, "{ball} at 4 0 0"], 12)
+  expect find(morph, film.plan(morph, 3, 10)).is_empty()
+}

@@ -9,9 +9,12 @@ import ./verdict
 pub fn text(names: [Text], film: Film, doubts: [Doubt]) -> Text {
   claim result.contains(verdict_text(film.frames.map(frame => frame.counts)))
   claim result.contains(table_text(names, film.frames))
+  claim every search in film.searches { result.contains(search_text(search)) }
 
   var legs = ""
   for leg, search in film.searches {
+    invariant every done in film.searches[..leg] { legs.contains(search_text(done)) }
+
     legs.add("{names[leg]} into {names[leg + 1]}: {search_text(search)}\n")
   }
 
@@ -32,6 +35,10 @@ fn doubt_text(names: [Text], doubt: Doubt) -> Text {
 }
 
 fn search_text(search: Search) -> Text {
+  claim result.starts_with(search.best.guess.idea.words)
+  claim result[search.best.guess.idea.words.size..].starts_with(", then nudged")
+    == search.best.guess.is_nudged
+
   // The kept attempt's score is set against the first one's, which is always as supplied.
   claim if search.tried.size > 1 {
     kept = search.best.changes.with_noun("change", "changes")

@@ -6,7 +6,7 @@ type Row = (Few, Few, Few)
 type Stretches = List<(Row, Few)> where 1 <= it.size <= 20
 
 // Returns the report on a film that has these counts, from "first" to "last".
-fn report_on(rows: [Row]) -> Text {
+fn report_on(rows: [Row], doubts: [Doubt] = []) -> Text {
   frames = List.filled_by(rows.size, at => {
     (pieces, tunnels, cavities) = rows[at]
     Frame {
@@ -22,7 +22,7 @@ fn report_on(rows: [Row]) -> Text {
     }
   })
 
-  text(["first", "last"], Film { searches: [], frames }, [])
+  text(["first", "last"], Film { searches: [], frames }, doubts)
 }
 
 // The lines that README.md describes, worked out without any of the report's or verdict's code.
@@ -64,4 +64,17 @@ test "the table and the verdict agree with a plain version" (stretches: Stretche
 test "all 9999 offending frames of the longest morph are listed" {
   rows = List.filled_by(10_000, at => (Few(1), Few(at % 2), Few(0)))
   expect report_on(rows) == plain_lines(rows).join("\n") + "\n"
+}
+
+test "each doubt gets a note after the verdict" {
+  doubts: List<Doubt> = [
+    :coarse_grid(1, Counts { pieces: 1, tunnels: 2, cavities: 0 }),
+    :hidden_change(1),
+  ]
+  rows: List<Row> = [(1, 0, 0), (1, 0, 0), (1, 0, 0)]
+  expect report_on(rows, doubts) == report_on(rows) + """
+    Note: on a grid twice as fine, last has 1 piece, 2 tunnels and 0 cavities. Try a larger --grid.
+    Note: the counts change briefly between frames 1 and 2. Try more --frames.
+
+    """
 }

@@ -50,3 +50,23 @@ test "of attempts that change equally, the briefer tear wins, and then the earli
   search.record(Attempt { ..brief, guess: Guess { ..guess, is_nudged: true } })
   expect search.best == brief
 }
+
+test "a frame strays only if it's unlike both solids" {
+  // The ball vanishes for three frames in the first morph, and opens its hole once in the second.
+  expect align(morph_of([ball, "{ball} at 9 0 0"]), 0, 4, 1).best.strays == 3
+  expect align(morph_of([ball, doughnut]), 0, 12, 1).best.strays == 0
+}
+
+test "no guess more than doubles or halves a solid, however often it's nudged" {
+  (wide, narrow) = ("add ring radius 2 tube 0.3", "add ring radius 0.6 tube 0.3")
+  morph = morph_of(each([wide, narrow], [narrow, wide]), 40)
+  obvious = guesses.first_guesses(morph.fields[0], morph.fields[1], morph.spacing)
+  expect obvious.any(guess => guess.alignment.growth != 1)
+  expect obvious.all(guess => 0.5 <= guess.alignment.growth <= 2)
+
+  var rng = random.new(1), guess = obvious[0]
+  for _ in 0..1000 {
+    guess = guess.nudged(1, edit rng)
+    expect 0.5 <= guess.alignment.growth <= 2
+  }
+}
