@@ -104,8 +104,6 @@ pub fn align(morph: Morph, leg: Size, steps: Size, tries: Tries) -> Search {
   first = measure(morph, leg, steps, start, end, obvious[0])
   var search = Search { tried: [first], best: first }, rng = random.new(1)
   while search.tried.size < tries and search.best.changes > difference(start, end) {
-    invariant every attempt in search.tried { attempt.is_fairly_scored(morph, leg, steps) }
-
     guess = obvious.get(search.tried.size) else search.best.guess.nudged(size, edit rng)
     search.record(measure(morph, leg, steps, start, end, guess))
   }

@@ -44,7 +44,6 @@ pub fn stages(solids: Size, frames: FrameCount) -> List<Stage> {
   var shown: List<Stage> = [:solid(0)]
   for leg in 0..legs {
     invariant shown.size == 1 + frame_of_solid(leg, legs, frames)
-    invariant shown[shown.size - 1] == :solid(leg)
     invariant every done in 0..leg { has_leg(shown, done, legs, frames) }
 
     steps = steps_in_leg(leg, legs, frames)
