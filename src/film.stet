@@ -33,6 +33,8 @@ pub fn plan(morph: Morph, frame_count: FrameCount, tries: Tries) -> Film {
     result.frames.any(frame => frame.stage == :solid(index))
   }
 
+  claim result.frames.map(frame => frame.stage) == timeline.stages(morph.fields.size, frame_count)
+
   // Each frame's counts are those of its own shape, on the morph's one grid.
   claim every frame in result.frames {
     frame.counts == morph.shape(frame.stage, frame.alignment).counts(morph.spacing)

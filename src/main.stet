@@ -19,6 +19,8 @@ import ./timeline
 
 // Nothing else changes a file.
 claim never uses files except [files.read, folder.prepare, folder.save_frame]
+claim never uses folder.prepare except [save_pictures]
+claim never uses folder.save_frame except [save_pictures]
 
 // Melts each solid in SCENE into the next, prints every frame's pieces, tunnels and cavities, and
 // saves the frames in FOLDER, in place of any that are there.
@@ -93,7 +95,10 @@ fn save_pictures(morph: Morph, frames: [Frame], options: Options) {
   }
 
   // Two runs' frames are never mixed, and the scene is never cleared away with them.
-  claim before folder.save_frame(_, _, _) { folder.prepare returned _ }
+  claim before folder.save_frame(place, _, _) {
+    any folder.prepare(cleared) returned _ { cleared == place }
+  }
+
   claim before folder.prepare(_) {
     folder.has_as_frame returned false and not folder.save_frame called
   }
