@@ -1,7 +1,18 @@
 # Notes
 
 ## Open questions about the spec
-None.
+- **Should a face that was carved away flush count toward a solid's size?** It does today, and that
+  can break rule 6, if a voxel is meant to go by the solid that's left. This washer is 2 wide, so
+  its hole should be 4.5 voxels wide at the default grid. But it's measured as 10 tall, and the hole
+  isn't counted. It is if the first carve's radius is 1.2.
+
+      add cylinder radius 1 height 10
+      carve cylinder radius 1 height 9.2 at 0 0 0.6
+      carve cylinder radius 0.07 height 3 at 0 0 -4.5
+
+  The bounds can't tell such a face from a very thin wall, which they must never cut off. Finer
+  voxels in the same bounds would mend it, but the time and memory would then no longer be limited
+  by `--grid`. Until that's decided, README.md lists it among the limits.
 
 ## Rules that must always hold
 1. The first and last frames show exactly the solids that I supplied, sharp rims included, where I

@@ -70,6 +70,9 @@ A voxel is the largest solid's longest side divided by `--grid`. These are the r
 - A part counts if it's at least two voxels thick. A thinner wire or speck may be broken up or
   missed. A wall is seen down to 1/32 of a voxel, so sharp rims are counted right, unless they
   taper at only a degree or two.
+- **A carve that's flush with an added face can make the voxels larger,** since that face still
+  counts toward the solid's size. If you cut the end off a long rod, let the carve stick out past
+  it by a few percent of its length. NOTES.md has an example.
 
 ## How it aligns
 
@@ -79,30 +82,47 @@ that each solid appears just as it was supplied. The attempt in which the fewest
 cavities come or go wins. The search isn't exhaustive, so it can miss a tear-free morph.
 
 The verdict is about the frames and their grid. Pictures are drawn from the smooth field, so they can
-show a hole that's too small for the grid. A `Note:` follows the verdict if a grid twice as fine
-counts a supplied solid differently, or if spot checks between tear-free frames find a change. A
-hole that's under a voxel wide is usually too fine for that grid too, and then gets no note.
+show a hole that's too small for the grid, and walls down to 1/512 of a pixel thick. A `Note:`
+follows the verdict if a grid twice as fine counts a supplied solid differently, or if spot checks
+between tear-free frames find a change. A hole that's under a voxel wide is usually too fine for
+that grid too, and then gets no note.
 
 ## What's proved, and what's tested
 
-Proved:
-- The verdict is tear-free only if every two frames have the same three counts. Otherwise it lists
-  every frame that differs from the one before, and no other. Printing it is only tested.
-- There are as many frames as you asked for. The first is of the first solid, the last is of the
-  last, and each halfway shape has one. Such a frame's field is that solid's own, whatever the
-  alignment. Reading the scene, the parts' geometry and the drawing are only tested.
-- The attempt that's kept is one of those recorded, and none of them has fewer changes. A run of
-  counts scores no changes exactly when they never change. That the frames are then made with the
-  kept attempt is only tested.
+Proved, for runs that don't panic:
+- **The frames.** There are as many as you asked for, in order, from the first solid to the last,
+  and each halfway shape has one. Such a frame's field is that solid's own, whatever the alignment.
+  Any other frame blends the solids on either side of it, and is given the kept attempt's alignment.
+  Reading the scene, the parts' geometry and the blend's arithmetic are only tested.
+- **The counts.** Each frame's are those of its own shape, by one rule and with one size of voxel.
+  That the rule counts correctly is only tested.
+- **The best attempt.** Each attempt's score is how many pieces, tunnels and cavities come or go
+  with its alignment. The frames change just as much as the kept attempt's score says, and no
+  attempt on record scores less. The first attempt is as supplied. Which others are tried, and how
+  ties are broken, are only tested.
+- **The report.** It's of the same frames as the pictures, and is printed after they're all saved.
+  Its verdict says "Tear-free" exactly when every frame has the same three counts. Otherwise it
+  lists every frame that differs from the one before, in order, and no other. It names the kept
+  attempt, and sets its score against the one as supplied. The table's rows, the solids' names, the
+  words for each change and the notes are only tested.
+- **The pictures.** Every frame is saved under its own number. It's drawn from the shape that was
+  counted, through the morph's one camera, and its caption has its own number and counts. The
+  drawing itself, the lettering, the timeline and the spelling of the files' names are only tested.
+- **Your files.** Before any frame is saved, every frame-NNNN.ppm that was found in the folder is
+  removed. Nothing else is removed, and only frames are written. Recognizing a scene that's named
+  like a frame is only tested.
 
 Only tested:
 - The counts: against homology worked out another way on blocks of noise, and on known solids.
   Those include sharp rims, sharp creases and the smallest features that have to count, at random
   angles, both as supplied and in blends.
-- That a blend is counted as the same shape that's drawn.
-- That the grid and the picture hold all of each frame.
-- That only an earlier run's frames are removed. Files other than the scene and the folder are out
-  of the program's reach, which is checked at run time.
+- That the grid and the picture hold all of each frame, and that the drawing skips no thin part: on
+  hundreds of random morphs, with wires, sheets, carvings and all kinds of alignment.
+- That the field which is counted and drawn has just the blend's shape, on random morphs too.
+- The report's table and verdict, against a plain version. The saved pictures are read back, and
+  compared with the report.
+
+Checked at run time: files other than the scene and the folder are out of the program's reach.
 
 The scripts in test/ run the examples and the largest sizes. slow/ has one for the most frames,
 and one that counts a bowl at every grid from 32 to 256.
