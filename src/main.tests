@@ -342,3 +342,25 @@ test "the report's two scores are those of its table, and of the table with no s
     )
   })
 }
+
+test "a washer's hole counts, whatever was carved away to make it" with scenarios {
+  // The washer is 2 wide, so its hole is 4.5 voxels wide.
+  blank = each(
+    "add cylinder radius 1 height 10; carve cylinder radius 1 height 9.2 at 0 0 0.6",
+    "add cylinder radius 1 height 1000 at 0 0 495; carve cylinder radius 2 height 2000 at 0 0 996",
+  )
+
+  washer = "{blank}; carve cylinder radius 0.07 height 3 at 0 0 -4.5"
+  stdout = """
+    washer into ball: as supplied
+
+    frame  pieces  tunnels  cavities
+        0       1        1         0  washer
+        1       1        0         0  ball
+
+    Not tear-free. Offending frames: 1
+      frame 1: tunnels go from 1 to 0
+
+    """
+  expect_report("solid washer; {washer}; solid ball; {ball} at 0 0 -4.5", "--frames 2", stdout)
+}
