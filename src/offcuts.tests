@@ -1,0 +1,90 @@
+// Draws many ways to add something and carve it away again. What's left is always the same puck,
+// so its voxels have to be the same size too.
+import random
+import ./geometry { Vec, up, vec }
+import ./samples
+
+table Offcut {
+  // The puck is cut from something larger.
+  rod_end
+  rod_in_two_bites
+  disc_edge
+  ball_but_a_cap
+
+  // Something else is added a long way off, and all of it is carved away.
+  ball_by_ball
+  ball_by_cylinder
+  ring_by_ring
+  ring_by_cylinder
+  ring_by_ball
+  cylinder_by_cylinder
+  cylinder_by_ball
+}
+
+// Parts are placed along a line from `center`, which is where the puck is.
+data Line { center: Vec, axis: Vec }
+
+fn words(v: Vec) -> Text { "{v.x} {v.y} {v.z}" }
+fn Line.at(self, along: F64) -> Text { "at {words(@center + @axis * along)}" }
+fn Line.ball(self, along: F64, radius: F64) -> Text { "ball radius {radius} {@at(along)}" }
+
+fn Line.ring(self, along: F64, radius: F64, tube: F64) -> Text {
+  "ring radius {radius} tube {tube} {@at(along)} axis {words(@axis)}"
+}
+
+// Its axis points from `start` to `end`.
+fn Line.cylinder(self, start: F64, end: F64, radius: F64) -> Text {
+  sizes = "radius {radius} height {(end - start).abs()}"
+  "cylinder {sizes} {@at((start + end) / 2)} axis {words(@axis * (end - start))}"
+}
+
+fn Line.puck(self) -> Text { "add {@cylinder(-0.5, 0.5, 1)}" }
+
+// What's carved away reaches about as far as `far`, and the carve sticks out past it by `spare`.
+fn Line.parts(self, offcut: Offcut, far: F64, spare: F64) -> Text {
+  rod = "add {@cylinder(-0.5, far, 1)}"
+  ball = "{@puck()}; add {@ball(far, 3)}"
+  ring = "{@puck()}; add {@ring(far, 3, 1)}"
+  cylinder = "{@puck()}; add {@cylinder(far - 3, far + 3, 4)}"
+  match offcut {
+    :rod_end => "{rod}; carve {@cylinder(0.5, far + spare, 1 + spare)}"
+    :rod_in_two_bites => {
+      first = @cylinder(0.5, far / 3 + spare, 1 + spare)
+      "{rod}; carve {first}; carve {@cylinder(far + spare, far / 3, 2)}"
+    }
+    :disc_edge => "add {@cylinder(-0.5, 0.5, far)}; carve {@ring(0, far + 1, far)}"
+    :ball_but_a_cap => {
+      // The cap is as wide as the puck and lies within it. Its rim is as shallow as three degrees.
+      radius = min(far, 20)
+      depth = (radius * radius - 1).sqrt()
+      rest = @cylinder(-depth - radius - spare, 0, radius + spare)
+      "add {@ball(-depth, radius)}; carve {rest}; {@puck()}"
+    }
+    :ball_by_ball => "{ball}; carve {@ball(far + 1, 4 + spare)}"
+    :ball_by_cylinder => "{ball}; carve {@cylinder(far - 3 - spare, far + 3 + spare, 3 + spare)}"
+    :ring_by_ring => "{ring}; carve {@ring(far, 3, 1 + spare)}"
+    :ring_by_cylinder => "{ring}; carve {@cylinder(far + 1 + spare, far - 1 - spare, 4 + spare)}"
+    :ring_by_ball => "{ring}; carve {@ball(far + 4, 6 + spare)}"
+    :cylinder_by_cylinder =>
+      "{cylinder}; carve {@cylinder(far + 3 + spare, far - 3 - spare, 4 + spare)}"
+    :cylinder_by_ball => "{cylinder}; carve {@ball(far, 5 + spare)}"
+  }
+}
+
+test "what was carved away has no effect on the size of a voxel" {
+  offcut = each(Offcut.all)
+  spare = each(0.0, 0.001, 0.5)
+  var rng = random.new(Int(offcut))
+  for round in 0..6 {
+    slant = vec(rng.float(), rng.float(), rng.float()) - 0.5
+    line = Line {
+      center: slant * if round == 5 { 900_000 } else { 3 },
+      axis: if round % 3 == 0 { up } else { slant.normalize() else up },
+    }
+
+    parts = line.parts(offcut, 15 * 100.0.pow(rng.float()), spare)
+    plain = samples.morph_of([line.puck(), line.puck()]).spacing
+    carved = samples.morph_of([parts, line.puck()]).spacing
+    expect (parts, carved.is_near(plain, 0.05 * plain)) == (parts, true)
+  }
+}
