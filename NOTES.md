@@ -1,18 +1,14 @@
 # Notes
 
 ## Open questions about the spec
-- **Should a face that was carved away flush count toward a solid's size?** It does today, and that
-  can break rule 6, if a voxel is meant to go by the solid that's left. This washer is 2 wide, so
-  its hole should be 4.5 voxels wide at the default grid. But it's measured as 10 tall, and the hole
-  isn't counted. It is if the first carve's radius is 1.2.
+- **Is it enough that a flush face is left out of a solid's size, when a grazed edge isn't?** A
+  carve that cuts through a part, and elsewhere clears one of its edges by less than about 1/2000 of
+  its length, leaves that edge in the size. That can break rule 6. This ball passes exactly through
+  the rod's top rim, so the stub, which is 6 wide, is measured as 10 tall. Telling such an edge
+  from a very thin wire would take exact geometry for every pair of faces.
 
-      add cylinder radius 1 height 10
-      carve cylinder radius 1 height 9.2 at 0 0 0.6
-      carve cylinder radius 0.07 height 3 at 0 0 -4.5
-
-  The bounds can't tell such a face from a very thin wall, which they must never cut off. Finer
-  voxels in the same bounds would mend it, but the time and memory would then no longer be limited
-  by `--grid`. Until that's decided, README.md lists it among the limits.
+      add cylinder radius 3 height 10 at 0 0 -1
+      carve ball radius 5
 
 ## Rules that must always hold
 1. The first and last frames show exactly the solids that I supplied, sharp rims included, where I

@@ -70,9 +70,9 @@ A voxel is the largest solid's longest side divided by `--grid`. These are the r
 - A part counts if it's at least two voxels thick. A thinner wire or speck may be broken up or
   missed. A wall is seen down to 1/32 of a voxel, so sharp rims are counted right, unless they
   taper at only a degree or two.
-- **A carve that's flush with an added face can make the voxels larger,** since that face still
-  counts toward the solid's size. If you cut the end off a long rod, let the carve stick out past
-  it by a few percent of its length. NOTES.md has an example.
+- A solid is measured, to within a few percent, by what's left after carving. But if a carve only
+  just reaches a corner or an edge of what it removes, that can still count toward the size, and
+  make the voxels larger. Let such a carve stick out a little. NOTES.md has an example.
 
 ## How it aligns
 
@@ -118,6 +118,8 @@ Only tested:
   angles, both as supplied and in blends.
 - That the grid and the picture hold all of each frame, and that the drawing skips no thin part: on
   hundreds of random morphs, with wires, sheets, carvings and all kinds of alignment.
+- That what's carved away, flush or not, leaves the size of a voxel alone, and that the thinnest
+  wall which a carve leaves is still part of the solid.
 - That the field which is counted and drawn has just the blend's shape, on random morphs too.
 - The report's table and verdict, against a plain version. The saved pictures are read back, and
   compared with the report.

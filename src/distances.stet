@@ -6,12 +6,16 @@ import ./grid { Grid }
 // `measured` has each voxel's distance, which is negative inside.
 pub type Distances { grid: Grid, measured: List<F32> }
 
-// The shape is where `field` is negative, and `bounds` has to hold all of it. Returns none if no
-// voxel is inside.
+// The shape is where `field` is negative within `bounds`. Beyond them, rounding may have left a
+// trace of a face that was carved away. Returns none if no voxel is inside.
 pub fn Distances.measure(bounds: Bounds, spacing: F64, field: fn(Vec) -> F64) -> Distances? {
   if bounds.is_empty() { return none }
   grid = Grid.covering(bounds.expand(3 * spacing), spacing)
-  inside = List.filled_by(grid.size(), at => field(grid.point_at(at)) < 0)
+  inside = List.filled_by(grid.size(), at => {
+    point = grid.point_at(at)
+    bounds.contains_point(point) and field(point) < 0
+  })
+
   if not inside.has(true) { return none }
 
   var nearest = surface_points(field, grid, inside)

@@ -65,3 +65,11 @@ test "nor is a bubble that it misses any wider" {
   field = measured("{samples.ball}; carve ball radius 0.01")
   expect field.distance(geometry.origin).is_near(0.01, 1e-9)
 }
+
+test "a wall that's no thicker than the rounding of its place is left out of the field" {
+  rod = "add cylinder radius 0.0001000015 height 0.0008 at 0 0 999999.7"
+  solid = samples.solid("{rod}; carve cylinder radius 0.0001 height 0.0008 at 0 0 999999.6999")
+  bounds = solid.bounds()
+  expect bounds.size().z < 0.00011
+  expect Field.measure(solid, bounds, bounds.size().x / F64(each(30..71))) is not none
+}

@@ -102,7 +102,7 @@ pub fn trial(seed: Int) -> Trial {
 pub fn Trial.shape(self, frame: Frame) -> Shape { @morph.shape(frame.stage, frame.alignment) }
 
 // Returns a point of the part that's just under its surface. For a cylinder, it's at a rim.
-fn point_on(part: Part, edit rng: Rng) -> Vec {
+pub fn point_on(part: Part, edit rng: Rng) -> Vec {
   outward = direction(edit rng)
   radial = part.axis.cross(outward).normalize() else origin
   part.center + match part.form {

@@ -1,6 +1,7 @@
 // Solids that are built from balls, rings and cylinders, and their distance fields.
 import shading { Rgb }
 import ./geometry { Bounds, Vec, box_around, nowhere, origin, up, vec }
+import ./remnant
 
 pub type Form =
   | ball(radius: F64)
@@ -19,7 +20,7 @@ pub data Part { action: Action, form: Form, center: Vec = origin, axis: Vec = up
 pub data Solid { name: Text, color: Rgb, parts: List<Part> }
 
 // Returns the distance to the part's surface, which is negative inside it.
-fn Part.distance(self, point: Vec) -> F64 {
+pub fn Part.distance(self, point: Vec) -> F64 {
   offset = point - @center
   along = offset.dot(@axis)
   across = (offset - @axis * along).length()
@@ -41,7 +42,7 @@ fn Part.distance(self, point: Vec) -> F64 {
 // This is quicker than F64.hypot, whose care about overflow isn't needed at a scene's sizes.
 fn hypotenuse(a: F64, b: F64) -> F64 { (a * a + b * b).sqrt() }
 
-fn Part.bounds(self) -> Bounds {
+pub fn Part.bounds(self) -> Bounds {
   // How far a circle of radius 1 around the axis reaches in x, y and z.
   circle = @axis.map(cosine => max(1 - cosine * cosine, 0).sqrt())
   box_around(@center, match @form {
@@ -68,28 +69,12 @@ pub fn Solid.clearance(self, point: Vec) -> F64 {
 
 // Returns a snug box that holds all of the solid. It may be empty if everything was carved away.
 pub fn Solid.bounds(self) -> Bounds {
-  var added = nowhere
-  for part in @parts {
-    if part.action is :add { added = added.union(part.bounds()) }
-  }
-
-  // Carving may have left only a small part of what was added, such as a lens from a huge ball.
   var kept = nowhere
-  if not added.is_empty() { @enclose(added, 7, edit kept) }
+  for at, part in @parts {
+    if part.action is :add and not kept.contains_bounds(part.bounds()) {
+      kept = kept.union(remnant.bounds(part, @parts[at + 1..]))
+    }
+  }
+
   kept
-}
-
-// Grows `kept` around whatever of `cell` the solid might reach, halving the cell `depth` times.
-fn Solid.enclose(self, cell: Bounds, depth: Int, edit kept: Bounds) {
-  half = cell.size() / 2
-  if kept.contains_bounds(cell) or @clearance(cell.center()) > half.length() { return }
-  if depth == 0 {
-    kept = kept.union(cell)
-    return
-  }
-
-  for corner in 0..8 {
-    low = cell.low + half * vec(F64(corner % 2), F64(corner / 2 % 2), F64(corner / 4))
-    @enclose(Bounds { low, high: low + half }, depth - 1, edit kept)
-  }
 }
