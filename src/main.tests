@@ -1,7 +1,8 @@
 // These tests run the real main on a simulated machine.
 import shading
 import server/scenarios {
-  CommandResult, DiskFault, read_file, read_file_bytes, run_command, set_disk_fault, write_file,
+  CommandResult, DiskFault, check_concurrent, read_file, read_file_bytes, run_command,
+  set_disk_fault, write_file,
 }
 import ./alignment
 import ./picture { Picture }
@@ -363,4 +364,11 @@ test "a washer's hole counts, whatever was carved away to make it" with scenario
 
     """
   expect_report("solid washer; {washer}; solid ball; {ball} at 0 0 -4.5", "--frames 2", stdout)
+}
+
+test "two runs into one folder leave one run's frames, and not some of each" with scenarios {
+  with_scene(scene_text([ball, ball]), () => {
+    write_file("other", scene_text([doughnut, doughnut]))
+    check_concurrent("in out {quickly} --frames 3", "other out {quickly} --frames 2")
+  })
 }
