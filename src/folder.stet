@@ -19,6 +19,9 @@ fn is_frame_name(name: Str) -> Bool {
 
 fn path_in(folder: Path, name: Str) -> Path { "{folder}/{name}" }
 
+// With the slash, it's the folder itself that's locked, and no file is made for it.
+fn lock_on(folder: Path) -> Path { "{folder}/" }
+
 // Whether every frame among these names has been removed.
 spec fn are_cleared(folder: Path, names: [Text]) -> Bool {
   every name in names {
@@ -39,7 +42,9 @@ pub fn prepare(folder: Path) {
     any io.list_names(listed) returned names { listed == folder and are_cleared(folder, names) }
   }
 
-  claim never uses files except [files.read, io.make_folders, io.remove]
+  // No other run can add to the frames once they've been listed.
+  claim before io.list_names(_) { any io.lock(locked) returned _ { locked == lock_on(folder) } }
+  claim never uses files except [files.read, io.make_folders, io.lock, io.remove]
 
   io.make_folders(folder)
   names = io.list_names(folder)
