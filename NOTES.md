@@ -44,4 +44,5 @@
 - The camera is fitted to the whole morph, and doesn't move.
 - The report is printed after the pictures are saved. A run that's stopped while it saves leaves
   some of its own frames, and none from an earlier run.
+- A run waits to save while another is saving in the same folder, and then replaces its frames.
 - A scene that's in the folder under a frame's name is refused, since it would be replaced.

@@ -121,6 +121,7 @@ Only tested:
 - That what's carved away, flush or not, leaves the size of a voxel alone, and that the thinnest
   wall which a carve leaves is still part of the solid.
 - That the field which is counted and drawn has just the blend's shape, on random morphs too.
+- That two runs which save into one folder take turns, and leave only the later one's frames.
 - The report's table and verdict, against a plain version. The saved pictures are read back, and
   compared with the report.
 

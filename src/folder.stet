@@ -32,8 +32,8 @@ spec fn are_cleared(folder: Path, names: [Text]) -> Bool {
 }
 
 // Makes the folder, and removes an earlier run's frames, which would otherwise play on after a
-// shorter morph's last frame.
-pub fn prepare(folder: Path) {
+// shorter morph's last frame. Other runs wait their turn until the result is dropped.
+pub fn prepare(folder: Path) -> io.Lock {
   claim before io.remove(path, _) {
     last is_frame_name(name) returned true and path == path_in(folder, name)
   }
@@ -43,16 +43,22 @@ pub fn prepare(folder: Path) {
   }
 
   // No other run can add to the frames once they've been listed.
-  claim before io.list_names(_) { any io.lock(locked) returned _ { locked == lock_on(folder) } }
+  claim before io.list_names(_) {
+    any io.lock(locked) returned _ { locked == lock_on(folder) }
+  }
+
   claim never uses files except [files.read, io.make_folders, io.lock, io.remove]
 
   io.make_folders(folder)
+  lock = io.lock(lock_on(folder))
   names = io.list_names(folder)
   for at, name in names {
     invariant are_cleared(folder, names[..at])
 
     if is_frame_name(name) { io.remove(path_in(folder, name), durable: false) }
   }
+
+  lock
 }
 
 // Returns whether `prepare` would remove this file.

@@ -94,7 +94,7 @@ fn save_pictures(morph: Morph, frames: [Frame], options: Options) {
     every number in 0..frames.size { folder.save_frame(_, number, _) returned _ }
   }
 
-  // Two runs' frames are never mixed, and the scene is never cleared away with them.
+  // An earlier run's frames are cleared away first, and the scene never goes with them.
   claim before folder.save_frame(place, _, _) {
     any folder.prepare(cleared) returned _ { cleared == place }
   }
@@ -109,7 +109,7 @@ fn save_pictures(morph: Morph, frames: [Frame], options: Options) {
   }
 
   view = Camera.fit(morph, frames, View(options.turn, options.tilt))
-  folder.prepare(out)
+  _lock = folder.prepare(out)  // It's held until the last frame is saved.
 
   // A few at a time keep the cores busy, without holding every picture in memory.
   batch = 4
