@@ -62,3 +62,9 @@ test "a damaged scene is read or refused, with no panic" (position: u16, new_byt
   if new_byte is some(byte) { input[index] = byte } else { input.truncate(index) }
   _ = parse(input.utf8_lossy()) catch _ { return }
 }
+
+fn axis_read_from(numbers: Str) -> Vec {
+  parse("solid a\nadd ring radius 1 tube 0.3 axis {numbers}\nsolid b")[0].parts[0].axis
+}
+
+test "a tiny axis doesn't distort its part" { expect axis_read_from("0 0 1.7e-162") == up }
