@@ -68,3 +68,8 @@ fn axis_read_from(numbers: Str) -> Vec {
 }
 
 test "a tiny axis doesn't distort its part" { expect axis_read_from("0 0 1.7e-162") == up }
+
+test "only an axis's direction matters, at every scale that a scene allows" {
+  power = each(-300..6)
+  expect (axis_read_from("1e{power} -2e{power} 2e{power}") - vec(1, -2, 2) / 3).length() < 1e-15
+}
