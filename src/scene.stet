@@ -118,7 +118,12 @@ fn read_axis(edit words: Words) -> Vec {
   if words.skip("x") { return vec(1, 0, 0) }
   if words.skip("y") { return vec(0, 1, 0) }
   if words.skip("z") { return up }
-  read_point(edit words).normalize() else fail words.mistake("the axis has no direction")
+
+  // It's scaled first, since tiny numbers lose their digits when they're squared.
+  axis = read_point(edit words)
+  largest = axis.max_abs_component()
+  if largest == 0 { fail words.mistake("the axis has no direction") }
+  axis.map(x => x / largest).normalize() else panic("one component is 1 or -1")
 }
 
 fn read_color(edit words: Words) -> Rgb {
