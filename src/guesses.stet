@@ -25,9 +25,11 @@ pub spec fn Guess.is_as_supplied(self) -> Bool {
 // Beyond this, either way, the frames in between would dwarf the solids at the ends.
 const most_growth: F64 = 2
 
-// Returns the obvious alignments, with the solids as supplied first.
-pub fn first_guesses(from: Field, to: Field, spacing: F64) -> List<Guess> {
+// Returns up to `most` of the obvious alignments, with the solids as supplied first.
+pub fn first_guesses(from: Field, to: Field, spacing: F64, most: Int) -> List<Guess> {
+  require most > 0
   claim result.size > 0 and result[0].is_as_supplied()
+  claim result.size <= most
 
   centered = Alignment { from: from.bounds.center(), to: to.bounds.center() }
 

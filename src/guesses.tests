@@ -12,5 +12,5 @@ fn mesh(side: Int) -> Text {
 
 test "a mesh gets no more guesses than a search has tries for" {
   morph = samples.morph_of([mesh(6), mesh(6)], 48)
-  expect first_guesses(morph.fields[0], morph.fields[1], morph.spacing).size == 50
+  expect first_guesses(morph.fields[0], morph.fields[1], morph.spacing, 50).size == 50
 }

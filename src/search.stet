@@ -98,7 +98,7 @@ pub fn align(morph: Morph, leg: Size, steps: Size, tries: Tries) -> Search {
   end = morph.counts(:solid(leg + 1), alignment.as_supplied)
 
   // At least half of the tries are left for nudging.
-  obvious = guesses.first_guesses(from, to, morph.spacing).first_items(tries.ceil_div(2))
+  obvious = guesses.first_guesses(from, to, morph.spacing, tries.ceil_div(2))
   size = to.bounds.size().max_abs_component()
 
   first = measure(morph, leg, steps, start, end, obvious[0])

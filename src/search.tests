@@ -60,7 +60,7 @@ test "a frame strays only if it's unlike both solids" {
 test "no guess more than doubles or halves a solid, however often it's nudged" {
   (wide, narrow) = ("add ring radius 2 tube 0.3", "add ring radius 0.6 tube 0.3")
   morph = morph_of(each([wide, narrow], [narrow, wide]), 40)
-  obvious = guesses.first_guesses(morph.fields[0], morph.fields[1], morph.spacing)
+  obvious = guesses.first_guesses(morph.fields[0], morph.fields[1], morph.spacing, 50)
   expect obvious.any(guess => guess.alignment.growth != 1)
   expect obvious.all(guess => 0.5 <= guess.alignment.growth <= 2)
 
