@@ -40,9 +40,11 @@ pub fn first_guesses(from: Field, to: Field, spacing: F64, most: Int) -> List<Gu
     Guess { idea: :centers, alignment: centered },
   ]
 
+  // Two meshes have millions of pairs of holes, so this stops as soon as it has enough.
   to_holes = holes.find(to, spacing)
   for from_hole in holes.find(from, spacing) {
     for to_hole in to_holes {
+      if guesses.size >= most { break }
       for alignment in hole_on_hole(from_hole, to_hole) {
         guesses.push(Guess { idea: :holes, alignment })
       }
@@ -58,6 +60,7 @@ pub fn first_guesses(from: Field, to: Field, spacing: F64, most: Int) -> List<Gu
     }
   }
 
+  guesses.truncate(most)
   guesses
 }
 
