@@ -1,6 +1,14 @@
 # Notes
 
 ## Open questions about the spec
+- **May a morph be called tear-free when the program has seen it tear between two frames?** It is
+  today, with a note, since the spec counts frames. The search scores only the frames too, so it can
+  settle on an alignment that just hides the tear. examples/doughnut-mug.scene without its lump does
+  that with 48, 96 and 192 frames. The alternative is to score and judge the spot checks as well,
+  which would make each try at least four times slower, and list a tear that no picture shows.
+- **Should a wire that's under two voxels thick be refused, or counted whole?** Today it's counted
+  as the grid finds it, so a ring with `tube 0.005` can be 25 pieces and no tunnel. A note says so
+  only if a grid twice as fine disagrees. Counting it whole would mean thickening every solid.
 - **Is it enough that a flush face is left out of a solid's size, when a grazed edge isn't?** A
   carve that cuts through a part, and elsewhere clears one of its edges by less than about 1/2000 of
   its length, leaves that edge in the size. That can break rule 6. This ball passes exactly through

@@ -81,11 +81,13 @@ in several ways, and then nudges the best so far. The pair glides, turns and gro
 that each solid appears just as it was supplied. The attempt in which the fewest pieces, tunnels and
 cavities come or go wins. The search isn't exhaustive, so it can miss a tear-free morph.
 
-The verdict is about the frames and their grid. Pictures are drawn from the smooth field, so they can
-show a hole that's too small for the grid, and walls down to 1/512 of a pixel thick. A `Note:`
-follows the verdict if a grid twice as fine counts a supplied solid differently, or if spot checks
-between tear-free frames find a change. A hole that's under a voxel wide is usually too fine for
-that grid too, and then gets no note.
+The verdict is about the frames and their grid. A `Note:` follows it if a grid twice as fine counts a
+supplied solid differently, or if spot checks between tear-free frames find a change. A hole that's
+under a voxel wide is usually too fine for that grid too, and then gets no note.
+
+Pictures are drawn from the smooth field, so they can show a hole that's too small for the grid, and
+walls down to 1/512 of a pixel thick. But what looks narrower than a pixel, such as a wire or a wall
+that's seen edge on, may be broken up or missing.
 
 ## What's proved, and what's tested
 
@@ -109,8 +111,8 @@ Proved, for runs that don't panic:
   counted, through the morph's one camera, and its caption has its own number and counts. The
   drawing itself, the lettering, the timeline and the spelling of the files' names are only tested.
 - **Your files.** Before any frame is saved, every frame-NNNN.ppm that was found in the folder is
-  removed. Nothing else is removed, and only frames are written. Recognizing a scene that's named
-  like a frame is only tested.
+  removed. Nothing else is removed, and only frames are written. Putting the folder and a frame's
+  name together into a path, and recognizing a scene that's named like a frame, are only tested.
 
 Only tested:
 - The counts: against homology worked out another way on blocks of noise, and on known solids.
