@@ -24,6 +24,16 @@ test "a wall that a carve leaves is in the bounds, however thin it is" {
   expect solid.clearance(point) < 0 and solid.bounds().contains_point(point)
 }
 
+test "and so is one between two slanting carves" {
+  (wall, axis) = (each(0.01, 1e-6, 1e-12), vec(0.6, 0, 0.8))
+  solid = samples.solid(samples.ball)
+  bites = [-1, 1 + wall].map(along => {
+    Part { action: :carve, form: :cylinder(2, 2), center: axis * along, axis }
+  })
+
+  expect bounds(solid.parts[0], bites).contains_point(vec(0, 0.99, 0) + axis * (wall / 2))
+}
+
 // With so few sizes and places to choose from, faces are often flush, or nearly so.
 fn round_part(edit rng: Rng, action: Action) -> Part {
   sizes = List.filled_by(2, _ => [0.5, 1, 1, 2, 3][rng.below(5)] - [0, 0, 0.01][rng.below(3)])
