@@ -1,11 +1,6 @@
 # Notes
 
 ## Open questions about the spec
-- **May a morph be called tear-free when the program has seen it tear between two frames?** It is
-  today, with a note, since the spec counts frames. The search scores only the frames too, so it can
-  settle on an alignment that just hides the tear. examples/doughnut-mug.scene without its lump does
-  that with 48, 96 and 192 frames. The alternative is to score and judge the spot checks as well,
-  which would make each try at least four times slower, and list a tear that no picture shows.
 - **Should a wire that's under two voxels thick be refused, or counted whole?** Today it's counted
   as the grid finds it, so a ring with `tube 0.005` can be 25 pieces and no tunnel. A note says so
   only if a grid twice as fine disagrees. Counting it whole would mean thickening every solid.
@@ -23,9 +18,10 @@
    put them, whichever alignment wins. Each halfway shape gets a frame of its own too.
 2. Pieces, tunnels and cavities are whole numbers measured on the grid, by the same rule for every
    frame, and the edge of the grid never cuts a shape short.
-3. A morph is called tear-free only if its counts never change. Otherwise every offending frame is
-   listed, and no other.
-4. I get the best attempt: no alignment that was tried changes the counts less.
+3. A morph is never called tear-free if its counts change at any frame or checked moment. Every
+   offending frame is listed, and no other.
+4. I get the best attempt: no alignment that was tried changes the counts less, from each frame or
+   checked moment to the next.
 5. The pictures in the folder are those of the morph that was reported, and my other files are left
    alone.
 6. Real features count: a hole, gap or hollow that's at least four voxels wide, and a part that's at
@@ -33,7 +29,8 @@
 
 ## Other rules that a user would notice
 - A frame offends if its counts differ from those of the frame before it. So a tunnel that is shut
-  from frame 10 to frame 14 lists frames 10 and 15.
+  from frame 10 to frame 14 lists frames 10 and 15. Such a frame's line gives just that difference,
+  whatever happened at the checked moments before it.
 - Frames are numbered from 0. Legs share them equally, and the earlier legs get any left over. There
   have to be at least as many frames as solids.
 - A blend starts and ends slowly.
@@ -47,7 +44,8 @@
   be told apart. A solid's name is one word.
 - The search stops early once it has no more changes than its two solids' own counts force. Of
   attempts that change equally, the one with fewer frames unlike both solids wins, and then the
-  earlier. An alignment at most doubles or halves a solid's size.
+  earlier. The checked moments between frames don't count toward that. An alignment at most doubles
+  or halves a solid's size.
 - The same scene and options always give the same output.
 - The camera is fitted to the whole morph, and doesn't move.
 - The report is printed after the pictures are saved. A run that's stopped while it saves leaves

@@ -24,8 +24,13 @@ A morph that tears, such as examples/ball-doughnut.scene, still gets its best at
     Not tear-free. Offending frames: 30
       frame 30: tunnels go from 0 to 1
 
-Each picture has its counts, in red while they differ from the first frame's, and a timeline with
-the offending frames in red. **An earlier run's frame-NNNN.ppm files in the folder are removed.**
+A tear between two frames is listed too, under the later one, with the first moment that differs:
+
+      frame 40: tunnels go from 1 to 2 (briefly, between frames 39 and 40)
+
+Each picture has its own frame's counts, in red while they differ from the first frame's, and a
+timeline with the offending frames in red. **An earlier run's frame-NNNN.ppm files in the folder are
+removed.**
 
 | Option | Default | |
 |-|-|-|
@@ -81,9 +86,17 @@ in several ways, and then nudges the best so far. The pair glides, turns and gro
 that each solid appears just as it was supplied. The attempt in which the fewest pieces, tunnels and
 cavities come or go wins. The search isn't exhaustive, so it can miss a tear-free morph.
 
-The verdict is about the frames and their grid. A `Note:` follows it if a grid twice as fine counts a
-supplied solid differently, or if spot checks between tear-free frames find a change. A hole that's
-under a voxel wide is usually too fine for that grid too, and then gets no note.
+A leg is the melt from one solid to the next. If its two solids have the same three counts, it's
+also counted at **checked moments** between its frames: each step is cut into the fewest equal
+parts, four at least, that give the leg 96 parts or more. Its attempts are scored from each moment
+to the next, frames included, and a frame offends if it, or a checked moment since the frame before,
+differs from that earlier frame. **A tear that falls between two checked moments can still be
+missed.** A leg whose solids' counts differ has to tear anyway, and is scored and listed by its
+frames alone.
+
+The verdict is about the morph's own grid. A `Note:` follows it if a grid twice as fine counts a
+supplied solid differently. A hole that's under a voxel wide is usually too fine for that grid too,
+and then gets no note.
 
 Pictures are drawn from the smooth field, so they can show a hole that's too small for the grid, and
 walls down to 1/512 of a pixel thick. But what looks narrower than a pixel, such as a wire or a wall

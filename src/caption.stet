@@ -59,7 +59,7 @@ fn add_timeline(edit picture: Picture, frames: [Frame], number: Size) {
   }
 
   tick = vec2(0, 0.014)
-  for at in verdict.offending_frames(frames.map(frame => frame.counts)) {
+  for at in verdict.offending_frames(frames) {
     Pen { color: alarm, width: 0.005 }.line(edit picture, places[at] - tick, places[at] + tick)
   }
 

@@ -6,21 +6,40 @@ import ./search { Search, Tries }
 import ./timeline { FrameCount, Stage }
 import ./topology { Counts }
 
-pub data Frame { stage: Stage, alignment: Alignment, counts: Counts }
+pub data Frame {
+  stage: Stage,
+  alignment: Alignment,
+  counts: Counts,
+  between: List<Counts> = [],  // the counts at each checked moment since the frame before
+}
 
 // There's a search for each leg.
 pub data Film { searches: List<Search>, frames: List<Frame> }
 
-// Whether a leg's frames change just as much as its best attempt's score says, and no more than
-// they would with any alignment that was tried.
-spec fn Film.has_best_attempt(self, morph: Morph, leg: Size) -> Bool {
+// Whether a leg's frames, and the checked moments between them, are all the moments that its best
+// attempt was scored on.
+spec fn Film.has_every_moment(self, leg: Size) -> Bool {
   first = timeline.frame_of_solid(leg, @searches.size, @frames.size)
   last = timeline.frame_of_solid(leg + 1, @searches.size, @frames.size)
   if not (leg < @searches.size and 0 <= first < last < @frames.size) { return false }
-  changes = search.changes_in(@frames[first..last + 1].map(frame => frame.counts))
-  changes == @searches[leg].best.changes and every attempt in @searches[leg].tried {
-    attempt.is_fairly_scored(morph, leg, last - first) and changes <= attempt.changes
-  }
+  (moments, cuts) = (@searches[leg].moments, @searches[leg].leg.cuts)
+  moments.size == (last - first) * cuts + 1
+    and every step in 0..=last - first { @frames[first + step].counts == moments[step * cuts] }
+    and every step in 1..=last - first {
+      @frames[first + step].between == moments[(step - 1) * cuts + 1..step * cuts]
+    }
+}
+
+// Whether those moments are counted with the best attempt's alignment, and change just as much as
+// its score says, and no more than they would with any alignment that was tried.
+spec fn has_best_attempt(found: Search, morph: Morph) -> Bool {
+  changes = search.changes_in(found.moments)
+  search.is_cut_as_needed(morph, found.leg)
+    and search.are_counts_along(found.moments, morph, found.leg, found.best.guess.alignment)
+    and changes == found.best.changes
+    and every attempt in found.tried {
+      attempt.is_fairly_scored(morph, found.leg) and changes <= attempt.changes
+    }
 }
 
 // Every leg starts and ends on a supplied solid, so the best of each makes the best of the whole.
@@ -49,7 +68,12 @@ pub fn plan(morph: Morph, frame_count: FrameCount, tries: Tries) -> Film {
     }
   }
 
-  claim every leg in 0..result.searches.size { result.has_best_attempt(morph, leg) }
+  claim every leg, found in result.searches {
+    found.leg.index == leg
+      and found.leg.steps == timeline.steps_in_leg(leg, result.searches.size, frame_count)
+      and result.has_every_moment(leg)
+      and has_best_attempt(found, morph)
+  }
 
   legs = morph.fields.size - 1
   searches = List.filled_by(legs, leg => {
@@ -63,16 +87,21 @@ pub fn plan(morph: Morph, frame_count: FrameCount, tries: Tries) -> Film {
       as_supplied
     }
 
-    Frame { stage, alignment, counts: morph.counts(stage, alignment) }
+    Frame {
+      stage,
+      alignment,
+      counts: morph.counts(stage, alignment),
+      between: moments_before(searches, stage),
+    }
   })
 
-  // The frames of a leg are the very ones that its best attempt was scored on.
-  prove every leg in 0..legs {
-    first = timeline.frame_of_solid(leg, legs, frame_count)
-    last = timeline.frame_of_solid(leg + 1, legs, frame_count)
-    counts = frames[first..last + 1].map(frame => frame.counts)
-    search.are_counts_along(counts, morph, leg, last - first, searches[leg].best.guess.alignment)
-  }
-
   Film { searches, frames }
+}
+
+fn moments_before(searches: [Search], stage: Stage) -> [Counts] {
+  match stage {
+    :solid(0) => []
+    :solid(index) => searches[index - 1].moments_before(searches[index - 1].leg.steps)
+    :melting(leg, step, _) => searches[leg].moments_before(step)
+  }
 }

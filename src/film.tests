@@ -1,4 +1,5 @@
 import ./samples { ball, doughnut, morph_of }
+import ./verdict
 
 test "each leg's frames change just as much as its best attempt did" {
   morph = morph_of([doughnut, "add ring at 1 0 1 radius 0.7 tube 0.3", ball])
@@ -10,4 +11,22 @@ test "each leg's frames change just as much as its best attempt did" {
   expect tunnels[..8].all(count => count == 1)
   expect tunnels.reversed().is_sorted() and tunnels[13] == 0
   expect film.frames.all(frame => frame.counts.pieces == 1 and frame.counts.cavities == 0)
+}
+
+test "a tear that falls between two frames offends" {
+  film = plan(morph_of([ball, ball, "{ball} at 4 0 0"], 12), 3, 1)
+  expect verdict.judge(film.frames) == :torn([2])
+}
+
+test "the moments between frames are checked with the alignment that was kept" {
+  // As supplied, the ball would vanish.
+  film = plan(morph_of([ball, "{ball} at 4 0 0"], 12), 3, 10)
+  expect verdict.judge(film.frames) == :tear_free
+}
+
+test "a leg whose solids agree is cut into the fewest parts that make 96, and any other isn't cut" {
+  (steps, cuts) = each((1, 96), (5, 20), (23, 5), (24, 4), (47, 4), (100, 4))
+  film = plan(morph_of([doughnut, ball, ball], 12), 2 * steps + 1, 1)
+  expect film.frames.map(frame => frame.between.size)
+    == List.filled(steps + 1, 0) + List.filled(steps, cuts - 1)
 }

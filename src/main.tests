@@ -128,14 +128,14 @@ test "frames that can't be saved exit with 3, and never replace the scene" with 
   })
 }
 
-test "a tear that's hidden between frames gets a note after the verdict" with scenarios {
+test "a tear that's hidden between frames is in the verdict, and gets no note" with scenarios {
   with_scene(scene_text([ball, "{ball} at 4 0 0"]), () => {
     ending = """
-      Tear-free: all 2 frames have 1 piece, 0 tunnels and 0 cavities.
-      Note: the counts change briefly between frames 0 and 1. Try more --frames.
+      Not tear-free. Offending frames: 1
+        frame 1: pieces go from 1 to 0 (briefly, between frames 0 and 1)
 
       """
-    expect run_command("in out {quickly} --frames 2").stdout.ends_with(ending)
+    expect run_command("in out {quickly} --frames 2 --tries 1").stdout.ends_with(ending)
   })
 }
 
@@ -328,19 +328,27 @@ fn printed_changes(stdout: Str) -> Int {
   changes
 }
 
-test "the report's two scores are those of its table, and of the table with no search"
+test "the report's two scores are those of its tables, plus any changes between frames"
     with scenarios {
+  // With the ball, the leg has to tear, and so is scored by its frames alone.
+  (extra, in_tables, line) = each(
+    ("", [8, 4, 0], "hole on hole (3 alignments tried; 0 changes, against 16 as supplied)"),
+    (
+      "add ball radius 0.4 at 4 0 1.2",
+      [9, 3, 1],
+      "center on center (3 alignments tried; 1 change, against 9 as supplied)",
+    ),
+  )
+
   // The three attempts all score differently, so none could pass for another.
-  with_scene(scene_text([doughnut, "add ring at 4 0 0 radius 0.7 tube 0.3"]), () => {
+  with_scene(scene_text([doughnut, "add ring at 4 0 0 radius 0.7 tube 0.3; {extra}"]), () => {
     command = "in out --size 64 --grid 16 --frames 9 --tries"
     as_supplied = run_command("{command} 1").stdout
     centered = run_command("{command} 3").stdout
     searched = run_command("{command} 20").stdout
     expect as_supplied.starts_with("s0 into s1: as supplied\n")
-    expect [as_supplied, centered, searched].map(stdout => printed_changes(stdout)) == [8, 4, 0]
-    expect searched.starts_with(
-      "s0 into s1: hole on hole (3 alignments tried; 0 changes, against 8 as supplied)\n"
-    )
+    expect [as_supplied, centered, searched].map(stdout => printed_changes(stdout)) == in_tables
+    expect searched.starts_with("s0 into s1: {line}\n")
   })
 }
 
@@ -508,4 +516,23 @@ test "a leg that has to tear is scored and listed by its frames alone" with scen
     "--frames 2 --grid 24",
     stdout,
   )
+}
+
+test "a brief tear puts a red tick on the timeline, and leaves the rest of the caption alone"
+    with scenarios {
+  with_scene(scene_text([ball, ball, "{ball} at 4 0 0", "{ball} at 4 0 0"]), () => {
+    command = "in out {from_level} --grid 12 --frames 4 --tries"
+    expect run_command("{command} 3").stdout.contains("Tear-free")
+    whole = List.filled_by(4, number => saved_frame(number))
+
+    expect run_command("{command} 1").stdout.contains("Offending frames: 2\n")
+    for number in 0..4 {
+      torn = saved_frame(number)
+      expect rows_of(torn, 0, 119) == rows_of(whole[number], 0, 119)
+
+      // The frames are at x = 10, 46, 82 and 118, and a tick reaches above a dot.
+      above = rows_of(torn, 120, 121).chunks(3).map(pixel => Int(pixel[0]) > Int(pixel[1]) + 20)
+      expect above.has(true) and not above[..81].has(true) and not above[84..].has(true)
+    }
+  })
 }

@@ -7,7 +7,7 @@ import ./verdict
 
 // Returns how each leg was aligned, a row for each frame, the verdict, and any doubts about it.
 pub fn text(names: [Text], film: Film, doubts: [Doubt]) -> Text {
-  claim result.contains(verdict_text(film.frames.map(frame => frame.counts)))
+  claim result.contains(verdict_text(film.frames))
   claim result.contains(table_text(names, film.frames))
   claim every search in film.searches { result.contains(search_text(search)) }
 
@@ -18,20 +18,12 @@ pub fn text(names: [Text], film: Film, doubts: [Doubt]) -> Text {
     legs.add("{names[leg]} into {names[leg + 1]}: {search_text(search)}\n")
   }
 
-  counts = film.frames.map(frame => frame.counts)
   notes = doubts.map(doubt => "Note: {doubt_text(names, doubt)}\n").join("")
-  "{legs}\n{table_text(names, film.frames)}\n{verdict_text(counts)}{notes}"
+  "{legs}\n{table_text(names, film.frames)}\n{verdict_text(film.frames)}{notes}"
 }
 
 fn doubt_text(names: [Text], doubt: Doubt) -> Text {
-  match doubt {
-    :coarse_grid(solid, finer) => {
-      "on a grid twice as fine, {names[solid]} has {counts_text(finer)}. Try a larger --grid."
-    }
-    :hidden_change(frame) => {
-      "the counts change briefly between frames {frame} and {frame + 1}. Try more --frames."
-    }
-  }
+  "on a grid twice as fine, {names[doubt.solid]} has {counts_text(doubt.finer)}. Try a larger --grid."
 }
 
 fn search_text(search: Search) -> Text {
@@ -69,8 +61,11 @@ fn table_text(names: [Text], frames: [Frame]) -> Text {
 
 fn cell(number: Int, width: Size) -> Text { "{number}".pad_start(width) }
 
-fn verdict_text(frames: [Counts]) -> Text {
-  claim result.starts_with("Tear-free") == every frame in frames { frame == frames[0] }
+fn verdict_text(frames: [Frame]) -> Text {
+  claim result.starts_with("Tear-free") == every at in 1..frames.size {
+    frames[at].counts == frames[0].counts
+      and every moment in frames[at].between { moment == frames[0].counts }
+  }
 
   // Otherwise it lists just the offending frames, and then each one has a line.
   claim if not result.starts_with("Tear-free") {
@@ -81,7 +76,7 @@ fn verdict_text(frames: [Counts]) -> Text {
   }
 
   :torn(offending) = verdict.judge(frames)
-    else return "Tear-free: all {frames.size} frames have {counts_text(frames[0])}.\n"
+    else return "Tear-free: all {frames.size} frames have {counts_text(frames[0].counts)}.\n"
 
   var lines = "Not tear-free. Offending frames: {offending.map(frame => "{frame}").join(", ")}\n"
   spec heading = lines
@@ -89,10 +84,18 @@ fn verdict_text(frames: [Counts]) -> Text {
     invariant lines.starts_with(heading)
     invariant every listed in offending[..at] { lines.contains("  frame {listed}: ") }
 
-    lines.add("  frame {frame}: {change_text(frames[frame - 1], frames[frame])}\n")
+    lines.add("  frame {frame}: {offense_text(frames, frame)}\n")
   }
 
   lines
+}
+
+fn offense_text(frames: [Frame], number: Int) -> Text {
+  (before, frame) = (frames[number - 1], frames[number])
+  if frame.counts != before.counts { return change_text(before.counts, frame.counts) }
+
+  brief = verdict.brief_change(frame, before) else panic("the frame offends")
+  "{change_text(before.counts, brief)} (briefly, between frames {number - 1} and {number})"
 }
 
 fn counts_text(counts: Counts) -> Text {

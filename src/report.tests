@@ -68,13 +68,13 @@ test "all 9999 offending frames of the longest morph are listed" {
 
 test "each doubt gets a note after the verdict" {
   doubts: List<Doubt> = [
-    :coarse_grid(1, Counts { pieces: 1, tunnels: 2, cavities: 0 }),
-    :hidden_change(1),
+    Doubt { solid: 0, finer: Counts { pieces: 2, tunnels: 0, cavities: 1 } },
+    Doubt { solid: 1, finer: Counts { pieces: 1, tunnels: 2, cavities: 0 } },
   ]
   rows: List<Row> = [(1, 0, 0), (1, 0, 0), (1, 0, 0)]
   expect report_on(rows, doubts) == report_on(rows) + """
+    Note: on a grid twice as fine, first has 2 pieces, 0 tunnels and 1 cavity. Try a larger --grid.
     Note: on a grid twice as fine, last has 1 piece, 2 tunnels and 0 cavities. Try a larger --grid.
-    Note: the counts change briefly between frames 1 and 2. Try more --frames.
 
     """
 }

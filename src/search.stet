@@ -4,11 +4,12 @@ import random
 import ./alignment { Alignment }
 import ./guesses { Guess }
 import ./morph { Morph }
+import ./timeline { Leg }
 import ./topology { Counts }
 
 pub type Tries = Int where it >= 1
 
-// `changes` is how many pieces, tunnels and cavities come or go, from each frame to the next.
+// `changes` is how many pieces, tunnels and cavities come or go, from each moment to the next.
 // `strays` is how many frames are unlike both ends, so that a brief tear beats a long one.
 pub data Attempt { guess: Guess, changes: Size, strays: Size }
 
@@ -20,10 +21,10 @@ fn difference(a: Counts, b: Counts) -> Int {
   (a.pieces - b.pieces).abs() + (a.tunnels - b.tunnels).abs() + (a.cavities - b.cavities).abs()
 }
 
-// How many pieces, tunnels and cavities come or go in a run of frames.
-pub spec fn changes_in(frames: [Counts]) -> Int {
-  range_list(1, frames.size).sum(frame => {
-    (was, now) = (frames[frame - 1], frames[frame])
+// How many pieces, tunnels and cavities come or go in a run of moments.
+pub spec fn changes_in(moments: [Counts]) -> Int {
+  range_list(1, moments.size).sum(at => {
+    (was, now) = (moments[at - 1], moments[at])
     come_or_go(was.pieces, now.pieces)
       + come_or_go(was.tunnels, now.tunnels)
       + come_or_go(was.cavities, now.cavities)
@@ -32,109 +33,127 @@ pub spec fn changes_in(frames: [Counts]) -> Int {
 
 spec fn come_or_go(was: Int, now: Int) -> Int { max(was, now) - min(was, now) }
 
-// Whether these are the counts of a leg's frames, both ends included, when it's aligned this way.
-pub spec fn are_counts_along(
-  counts: [Counts],
-  morph: Morph,
-  leg: Size,
-  steps: Size,
-  aligned: Alignment,
-) -> Bool {
-  counts.size == steps + 1
-    and counts[0] == morph.counts(:solid(leg), alignment.as_supplied)
-    and counts[steps] == morph.counts(:solid(leg + 1), alignment.as_supplied)
-    and every step in 1..steps {
-      counts[step] == morph.counts(:melting(leg, step, steps), aligned)
-    }
+// Whether a leg is checked between its frames, if its two solids have the same counts, and
+// otherwise only at them.
+pub spec fn is_cut_as_needed(morph: Morph, leg: Leg) -> Bool {
+  start = morph.counts(:solid(leg.index), alignment.as_supplied)
+  end = morph.counts(:solid(leg.index + 1), alignment.as_supplied)
+  leg.cuts == if start == end { timeline.cuts_to_check(leg.steps) } else { 1 }
 }
 
-// Whether the attempt's score is what its own alignment does to the leg's frames.
-pub spec fn Attempt.is_fairly_scored(self, morph: Morph, leg: Size, steps: Size) -> Bool {
+// Whether these are the counts at all of a leg's moments, when it's aligned this way.
+pub spec fn are_counts_along(counts: [Counts], morph: Morph, leg: Leg, aligned: Alignment) -> Bool {
+  counts.size == leg.steps * leg.cuts + 1
+    and counts[0] == morph.counts(:solid(leg.index), alignment.as_supplied)
+    and counts[counts.size - 1] == morph.counts(:solid(leg.index + 1), alignment.as_supplied)
+    and every at in 1..counts.size - 1 { counts[at] == morph.counts(leg.stage(at), aligned) }
+}
+
+// Whether the attempt's score is what its own alignment does at the leg's moments.
+pub spec fn Attempt.is_fairly_scored(self, morph: Morph, leg: Leg) -> Bool {
   every counts: List<Counts> {
-    if are_counts_along(counts, morph, leg, steps, @guess.alignment) {
-      @changes == changes_in(counts)
-    }
+    if are_counts_along(counts, morph, leg, @guess.alignment) { @changes == changes_in(counts) }
   }
 }
 
-fn count_changes(frames: [Counts]) -> Size {
-  claim result == changes_in(frames)
+fn count_changes(moments: [Counts]) -> Size {
+  claim result == changes_in(moments)
 
   // So a tear-free attempt beats every torn one.
-  claim (result == 0) == every frame in 1..frames.size { frames[frame] == frames[frame - 1] }
+  claim (result == 0) == every at in 1..moments.size { moments[at] == moments[at - 1] }
 
   var changes = 0
-  for frame in 1..frames.size {
+  for at in 1..moments.size {
     invariant changes >= 0
 
-    changes += difference(frames[frame - 1], frames[frame])
+    changes += difference(moments[at - 1], moments[at])
   }
 
   changes
 }
 
 // All that has been tried. Of equally good attempts, the best is the earliest.
-pub type Search { pub readonly tried: List<Attempt>, pub readonly best: Attempt }
+pub type Search {
+  pub readonly leg: Leg,
+  pub readonly tried: List<Attempt>,
+  pub readonly best: Attempt,
+  pub readonly moments: List<Counts>,  // the best attempt's counts at each of the leg's moments
+}
   claim any attempt in @tried { identical(attempt, @best) }
   claim every attempt in @tried { @best.changes <= attempt.changes }
   claim @tried.size > 0 and @tried[0].guess.is_as_supplied()
 
-fn Search.record(edit self, attempt: Attempt) {
+fn Search.record(edit self, attempt: Attempt, take moments: List<Counts>) {
   claim identical(@tried, old @tried + [attempt])
 
-  if attempt.beats(@best) { @best = attempt }
+  if attempt.beats(@best) {
+    @best = attempt
+    @moments = moments
+  }
+
   @tried.push(attempt)
 }
 
+// Returns the best attempt's counts at the checked moments that lead up to a step's frame.
+pub fn Search.moments_before(self, step: Size) -> [Counts] {
+  @moments[(step - 1) * @leg.cuts + 1..step * @leg.cuts]
+}
+
 // Tries the obvious alignments, and then nudges the best. It stops once none could do better.
-pub fn align(morph: Morph, leg: Size, steps: Size, tries: Tries) -> Search {
+pub fn align(morph: Morph, index: Size, steps: Size, tries: Tries) -> Search {
   require steps > 0
   claim 1 <= result.tried.size <= tries
+  claim result.leg.index == index and result.leg.steps == steps
+  claim is_cut_as_needed(morph, result.leg)
 
-  claim every attempt in result.tried { attempt.is_fairly_scored(morph, leg, steps) }
+  claim every attempt in result.tried { attempt.is_fairly_scored(morph, result.leg) }
+  claim are_counts_along(result.moments, morph, result.leg, result.best.guess.alignment)
 
-  (from, to) = (morph.fields[leg], morph.fields[leg + 1])
-  start = morph.counts(:solid(leg), alignment.as_supplied)
-  end = morph.counts(:solid(leg + 1), alignment.as_supplied)
+  (from, to) = (morph.fields[index], morph.fields[index + 1])
+  start = morph.counts(:solid(index), alignment.as_supplied)
+  end = morph.counts(:solid(index + 1), alignment.as_supplied)
+
+  // If the solids' counts differ, the leg has to tear anyway, and only its frames are counted.
+  leg = Leg { index, steps, cuts: if start == end { timeline.cuts_to_check(steps) } else { 1 } }
 
   // At least half of the tries are left for nudging.
   obvious = guesses.first_guesses(from, to, morph.spacing, tries.ceil_div(2))
   size = to.bounds.size().max_abs_component()
 
-  first = measure(morph, leg, steps, start, end, obvious[0])
-  var search = Search { tried: [first], best: first }, rng = random.new(1)
+  (first, moments) = measure(morph, leg, start, end, obvious[0])
+  var search = Search { leg, tried: [first], best: first, moments }, rng = random.new(1)
   while search.tried.size < tries and search.best.changes > difference(start, end) {
     guess = obvious.get(search.tried.size) else search.best.guess.nudged(size, edit rng)
-    search.record(measure(morph, leg, steps, start, end, guess))
+    (attempt, counts) = measure(morph, leg, start, end, guess)
+    search.record(attempt, counts)
   }
 
   search
 }
 
+// Returns a guess's score, and its counts at each moment.
 fn measure(
   morph: Morph,
-  leg: Size,
-  steps: Size,
+  leg: Leg,
   start: Counts,
   end: Counts,
   guess: Guess,
-) -> Attempt {
-  proved require steps > 0
-  proved require start == morph.counts(:solid(leg), alignment.as_supplied)
-  proved require end == morph.counts(:solid(leg + 1), alignment.as_supplied)
-  claim identical(result.guess, guess)
-  claim result.is_fairly_scored(morph, leg, steps)
+) -> (Attempt, List<Counts>) {
+  proved require start == morph.counts(:solid(leg.index), alignment.as_supplied)
+  proved require end == morph.counts(:solid(leg.index + 1), alignment.as_supplied)
+  claim identical(result.0.guess, guess)
+  claim result.0.is_fairly_scored(morph, leg)
+  claim are_counts_along(result.1, morph, leg, guess.alignment)
 
-  between = parallel.filled_by(steps - 1, index => {
-    morph.counts(:melting(leg, index + 1, steps), guess.alignment)
-  })
+  between =
+    parallel.filled_by(leg.last() - 1, at => morph.counts(leg.stage(at + 1), guess.alignment))
+  moments = [start] + between + [end]
 
   prove every counts: List<Counts> {
-    if are_counts_along(counts, morph, leg, steps, guess.alignment) {
-      counts == [start] + between + [end]
-    }
+    if are_counts_along(counts, morph, leg, guess.alignment) { counts == moments }
   }
 
-  strays = between.count(counts => counts != start and counts != end)
-  Attempt { guess, changes: count_changes([start] + between + [end]), strays }
+  frames = List.filled_by(leg.steps, step => moments[step * leg.cuts])
+  strays = frames.count(counts => counts != start and counts != end)
+  (Attempt { guess, changes: count_changes(moments), strays }, moments)
 }

@@ -45,9 +45,15 @@ test "of attempts that change equally, the briefer tear wins, and then the earli
   guess = Guess { idea: :supplied, alignment: alignment.as_supplied }
   long = Attempt { guess, changes: 2, strays: 5 }
   brief = Attempt { ..long, strays: 1 }
-  var search = Search { tried: [long], best: long }
-  search.record(brief)
-  search.record(Attempt { ..brief, guess: Guess { ..guess, is_nudged: true } })
+  var search = Search {
+    leg: Leg { index: 0, steps: 8, cuts: 1 },
+    tried: [long],
+    best: long,
+    moments: [],
+  }
+
+  search.record(brief, [])
+  search.record(Attempt { ..brief, guess: Guess { ..guess, is_nudged: true } }, [])
   expect search.best == brief
 }
 

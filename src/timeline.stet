@@ -54,6 +54,33 @@ pub fn stages(solids: Size, frames: FrameCount) -> List<Stage> {
   shown
 }
 
+// The moments at which a leg is counted, which are numbered from 0. Each step is cut into `cuts`
+// equal parts, so the frames are moments 0, `cuts`, 2 * `cuts` and so on.
+pub data Leg { index: Size, steps: Size where it > 0, cuts: Size where it > 0 }
+
+// The moment of the solid that ends the leg.
+pub fn Leg.last(self) -> Size { @steps * @cuts }
+
+// Returns what there is at a moment between the leg's two solids.
+pub fn Leg.stage(self, moment: Size) -> Stage {
+  if moment % @cuts == 0 {
+    :melting(@index, moment / @cuts, @steps)
+  } else {
+    :melting(@index, moment, @last())
+  }
+}
+
+// Returns how many parts to cut each step into, in a leg that's checked between its frames.
+pub fn cuts_to_check(steps: Size) -> Size {
+  require steps > 0
+
+  // They're the fewest, four at least, that give the leg 96 parts or more.
+  claim result >= 4 and steps * result >= 96
+  claim result == 4 or steps * (result - 1) < 96
+
+  max(4, 96.ceil_div(steps))
+}
+
 expect stages(2, 2) == [:solid(0), :solid(1)]
 
 expect stages(3, 6)

@@ -1,21 +1,35 @@
-// Judges a run of frames by its counts.
+// Judges a run of frames by their counts, and by those at the checked moments between them.
+import ./film { Frame }
 import ./topology { Counts }
 
-// Returns the frames whose counts differ from those of the frame before, in order.
-pub fn offending_frames(frames: [Counts]) -> List<Int> {
-  claim every frame in result {
-    1 <= frame < frames.size and frames[frame] != frames[frame - 1]
+// Whether the counts ever leave those of the frame before, on the way to this one or at it.
+spec fn offends(frame: Frame, before: Frame) -> Bool {
+  frame.counts != before.counts or any moment in frame.between { moment != before.counts }
+}
+
+// Returns the counts at the first checked moment between two frames that's unlike the earlier one.
+pub fn brief_change(frame: Frame, before: Frame) -> Counts? {
+  frame.between.first_where(moment => moment != before.counts)
+}
+
+// Returns the frames that offend, in order.
+pub fn offending_frames(frames: [Frame]) -> List<Int> {
+  claim every at in result {
+    1 <= at < frames.size and offends(frames[at], frames[at - 1])
   }
 
-  claim every frame in 1..frames.size {
-    if frames[frame] != frames[frame - 1] { result.has(frame) }
+  claim every at in 1..frames.size {
+    if offends(frames[at], frames[at - 1]) { result.has(at) }
   }
 
   claim every at in 1..result.size { result[at - 1] < result[at] }
 
   var offending = List<Int>()
-  for frame in 1..frames.size {
-    if frames[frame] != frames[frame - 1] { offending.push(frame) }
+  for at in 1..frames.size {
+    (before, frame) = (frames[at - 1], frames[at])
+    if frame.counts != before.counts or brief_change(frame, before) is not none {
+      offending.push(at)
+    }
   }
 
   offending
@@ -23,7 +37,7 @@ pub fn offending_frames(frames: [Counts]) -> List<Int> {
 
 pub type Verdict = tear_free | torn(offending: List<Int>)
 
-pub fn judge(frames: [Counts]) -> Verdict {
+pub fn judge(frames: [Frame]) -> Verdict {
   claim if result is :torn(offending) {
     not offending.is_empty() and offending == offending_frames(frames)
   }
@@ -32,10 +46,17 @@ pub fn judge(frames: [Counts]) -> Verdict {
   claim if result is :tear_free {
     every one in frames {
       every other in frames {
-        one.pieces == other.pieces
-          and one.tunnels == other.tunnels
-          and one.cavities == other.cavities
+        one.counts.pieces == other.counts.pieces
+          and one.counts.tunnels == other.counts.tunnels
+          and one.counts.cavities == other.counts.cavities
       }
+    }
+  }
+
+  // So does every checked moment.
+  claim if result is :tear_free {
+    every at in 1..frames.size {
+      every moment in frames[at].between { moment == frames[0].counts }
     }
   }
 
