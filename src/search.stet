@@ -11,7 +11,8 @@ pub type Tries = Int where it >= 1
 
 // `changes` is how many pieces, tunnels and cavities come or go, from each moment to the next.
 // `strays` is how many frames are unlike both ends, so that a brief tear beats a long one.
-pub data Attempt { guess: Guess, changes: Size, strays: Size }
+// A partial attempt was given up once it was sure to lose, and has only those seen by then.
+pub data Attempt { guess: Guess, changes: Size, strays: Size, is_partial: Bool = false }
 
 fn Attempt.beats(self, other: Attempt) -> Bool {
   (@changes, @strays) < (other.changes, other.strays)
@@ -49,10 +50,13 @@ pub spec fn are_counts_along(counts: [Counts], morph: Morph, leg: Leg, aligned: 
     and every at in 1..counts.size - 1 { counts[at] == morph.counts(leg.stage(at), aligned) }
 }
 
-// Whether the attempt's score is what its own alignment does at the leg's moments.
+// Whether the attempt's score is what its own alignment does at the leg's moments. If it's partial,
+// the alignment does at least that much.
 pub spec fn Attempt.is_fairly_scored(self, morph: Morph, leg: Leg) -> Bool {
   every counts: List<Counts> {
-    if are_counts_along(counts, morph, leg, @guess.alignment) { @changes == changes_in(counts) }
+    if are_counts_along(counts, morph, leg, @guess.alignment) {
+      if @is_partial { @changes <= changes_in(counts) } else { @changes == changes_in(counts) }
+    }
   }
 }
 
@@ -83,7 +87,11 @@ pub type Search {
   claim every attempt in @tried { @best.changes <= attempt.changes }
   claim @tried.size > 0 and @tried[0].guess.is_as_supplied()
 
+  // The two scores that are printed are complete.
+  claim not @best.is_partial and not @tried[0].is_partial
+
 fn Search.record(edit self, attempt: Attempt, take moments: List<Counts>) {
+  proved require not (attempt.is_partial and attempt.beats(@best))
   claim identical(@tried, old @tried + [attempt])
 
   if attempt.beats(@best) {
@@ -120,40 +128,56 @@ pub fn align(morph: Morph, index: Size, steps: Size, tries: Tries) -> Search {
   obvious = guesses.first_guesses(from, to, morph.spacing, tries.ceil_div(2))
   size = to.bounds.size().max_abs_component()
 
-  (first, moments) = measure(morph, leg, start, end, obvious[0])
+  between =
+    parallel.filled_by(leg.last() - 1, at => morph.counts(leg.stage(at + 1), obvious[0].alignment))
+  moments = [start] + between + [end]
+  first = score(obvious[0], leg, moments.map(counts => some(counts)))
   var search = Search { leg, tried: [first], best: first, moments }, rng = random.new(1)
   while search.tried.size < tries and search.best.changes > difference(start, end) {
     guess = obvious.get(search.tried.size) else search.best.guess.nudged(size, edit rng)
-    (attempt, counts) = measure(morph, leg, start, end, guess)
+    (attempt, counts) = search.measure(morph, guess)
     search.record(attempt, counts)
   }
 
   search
 }
 
-// Returns a guess's score, and its counts at each moment.
-fn measure(
-  morph: Morph,
-  leg: Leg,
-  start: Counts,
-  end: Counts,
-  guess: Guess,
-) -> (Attempt, List<Counts>) {
-  proved require start == morph.counts(:solid(leg.index), alignment.as_supplied)
-  proved require end == morph.counts(:solid(leg.index + 1), alignment.as_supplied)
+// Returns a guess's score and its counts, or gives up once it can't beat the best attempt. Most
+// guesses tear about where the best one does, so the counting starts there and spreads out.
+fn Search.measure(self, morph: Morph, guess: Guess) -> (Attempt, List<Counts>) {
+  proved require are_counts_along(@moments, morph, @leg, @best.guess.alignment)
   claim identical(result.0.guess, guess)
-  claim result.0.is_fairly_scored(morph, leg)
-  claim are_counts_along(result.1, morph, leg, guess.alignment)
-
-  between =
-    parallel.filled_by(leg.last() - 1, at => morph.counts(leg.stage(at + 1), guess.alignment))
-  moments = [start] + between + [end]
-
-  prove every counts: List<Counts> {
-    if are_counts_along(counts, morph, leg, guess.alignment) { counts == moments }
+  claim result.0.is_fairly_scored(morph, @leg)
+  claim if result.0.is_partial {
+    not result.0.beats(@best)
+  } else {
+    are_counts_along(result.1, morph, @leg, guess.alignment)
   }
 
-  frames = List.filled_by(leg.steps, step => moments[step * leg.cuts])
-  strays = frames.count(counts => counts != start and counts != end)
-  (Attempt { guess, changes: count_changes(moments), strays }, moments)
+  last = @leg.last()
+  inner = List.filled_by(last - 1, at => at + 1)
+  tears = List.filled_by(last, at => at + 1).filter(at => @moments[at] != @moments[at - 1])
+  var seen = List.filled_by(last + 1, at => if 0 < at < last { none } else { some(@moments[at]) })
+  var reach = 2
+  loop {
+    attempt = score(guess, @leg, seen)
+    if not (attempt.is_partial and attempt.beats(@best)) { return (attempt, counted(seen)) }
+
+    due = inner.filter(
+      at => seen[at] is none and tears.any(tear => tear - reach <= at < tear + reach)
+    )
+    found = parallel.map(due, at => morph.counts(@leg.stage(at), guess.alignment))
+    for at, counts in found { seen[due[at]] = counts }
+    reach *= 2
+  }
 }
+
+// `seen` has none for a moment that hasn't been counted. Counting it can only raise the score.
+fn score(guess: Guess, leg: Leg, seen: [Counts?]) -> Attempt {
+  frames = List.filled_by(leg.steps, step => seen[step * leg.cuts])
+  strays =
+    frames.count(counts => counts is not none and counts != seen[0] and counts != seen[leg.last()])
+  Attempt { guess, changes: count_changes(counted(seen)), strays, is_partial: seen.has(none) }
+}
+
+fn counted(seen: [Counts?]) -> List<Counts> { seen.filter_map(counts => counts) }

@@ -76,3 +76,34 @@ test "no guess more than doubles or halves a solid, however often it's nudged" {
     expect 0.5 <= guess.alignment.growth <= 2
   }
 }
+
+test "guesses are given up, but only those that would have lost" {
+  // The coat joins the thicker rings while they're linked, so that leg is counted only at its
+  // frames.
+  (tube, steps, cuts) = each((0.3, 30, 1), (0.2, 3, 32), (0.2, 30, 4))
+  ring = "add ring radius 1 tube {tube}"
+  morph = morph_of(["{ring}; {ring} at 1 0 0 axis y", "{ring}; {ring} at 3 0 0 axis y"], 32)
+  search = align(morph, 0, steps, 12)
+  expect search.leg.cuts == cuts and search.tried.count(attempt => attempt.is_partial) >= 4
+
+  var replayed = search.tried[0]
+  for attempt in search.tried {
+    moments = List.filled_by(search.moments.size, at => {
+      if 0 < at < search.leg.last() {
+        morph.counts(search.leg.stage(at), attempt.guess.alignment)
+      } else {
+        search.moments[at]
+      }
+    })
+
+    in_full = score(attempt.guess, search.leg, moments.map(counts => some(counts)))
+    if in_full.beats(replayed) {
+      replayed = in_full
+      expect not attempt.is_partial
+    }
+
+    expect attempt.changes <= in_full.changes and attempt.strays <= in_full.strays
+  }
+
+  expect replayed == search.best
+}
