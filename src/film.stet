@@ -30,18 +30,6 @@ spec fn Film.has_every_moment(self, leg: Size) -> Bool {
     }
 }
 
-// Whether those moments are counted with the best attempt's alignment, and change just as much as
-// its score says, and no more than they would with any alignment that was tried.
-spec fn has_best_attempt(found: Search, morph: Morph) -> Bool {
-  changes = search.changes_in(found.moments)
-  search.is_cut_as_needed(morph, found.leg)
-    and search.are_counts_along(found.moments, morph, found.leg, found.best.guess.alignment)
-    and changes == found.best.changes
-    and every attempt in found.tried {
-      attempt.is_fairly_scored(morph, found.leg) and changes <= attempt.changes
-    }
-}
-
 // Every leg starts and ends on a supplied solid, so the best of each makes the best of the whole.
 pub fn plan(morph: Morph, frame_count: FrameCount, tries: Tries) -> Film {
   require 2 <= morph.fields.size <= frame_count
@@ -68,12 +56,14 @@ pub fn plan(morph: Morph, frame_count: FrameCount, tries: Tries) -> Film {
     }
   }
 
+  // Each leg is counted at the very moments that its best attempt was scored on.
   claim every leg, found in result.searches {
     found.leg.index == leg
       and found.leg.steps == timeline.steps_in_leg(leg, result.searches.size, frame_count)
-      and result.has_every_moment(leg)
-      and has_best_attempt(found, morph)
+      and found.has_best_attempt(morph)
   }
+
+  claim every leg in 0..result.searches.size { result.has_every_moment(leg) }
 
   legs = morph.fields.size - 1
   searches = List.filled_by(legs, leg => {
@@ -94,6 +84,39 @@ pub fn plan(morph: Morph, frame_count: FrameCount, tries: Tries) -> Film {
       between: moments_before(searches, stage),
     }
   })
+
+  prove every leg in 0..legs {
+    searches[leg].leg.index == leg
+      and searches[leg].leg.steps == timeline.steps_in_leg(leg, legs, frame_count)
+      and search.are_counts_along(
+        searches[leg].moments,
+        morph,
+        searches[leg].leg,
+        searches[leg].best.guess.alignment,
+      )
+  }
+
+  prove every leg in 0..legs {
+    first = timeline.frame_of_solid(leg, legs, frame_count)
+    every step in 0..=searches[leg].leg.steps {
+      frames[first + step].counts == searches[leg].moments[step * searches[leg].leg.cuts]
+    }
+  } by {
+    search.frames_are_moments(
+      searches[leg].moments,
+      morph,
+      searches[leg].leg,
+      searches[leg].best.guess.alignment,
+    )
+  }
+
+  prove every leg in 0..legs {
+    first = timeline.frame_of_solid(leg, legs, frame_count)
+    cuts = searches[leg].leg.cuts
+    every step in 1..=searches[leg].leg.steps {
+      frames[first + step].between == searches[leg].moments[(step - 1) * cuts + 1..step * cuts]
+    }
+  }
 
   Film { searches, frames }
 }

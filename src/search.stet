@@ -24,19 +24,20 @@ fn difference(a: Counts, b: Counts) -> Int {
 
 // How many pieces, tunnels and cavities come or go in a run of moments.
 pub spec fn changes_in(moments: [Counts]) -> Int {
-  range_list(1, moments.size).sum(at => {
-    (was, now) = (moments[at - 1], moments[at])
-    come_or_go(was.pieces, now.pieces)
-      + come_or_go(was.tunnels, now.tunnels)
-      + come_or_go(was.cavities, now.cavities)
-  })
+  range_list(1, moments.size).sum(at => changes_between(moments[at - 1], moments[at]))
+}
+
+spec fn changes_between(was: Counts, now: Counts) -> Int {
+  come_or_go(was.pieces, now.pieces)
+    + come_or_go(was.tunnels, now.tunnels)
+    + come_or_go(was.cavities, now.cavities)
 }
 
 spec fn come_or_go(was: Int, now: Int) -> Int { max(was, now) - min(was, now) }
 
 // Whether a leg is checked between its frames, if its two solids have the same counts, and
 // otherwise only at them.
-pub spec fn is_cut_as_needed(morph: Morph, leg: Leg) -> Bool {
+spec fn is_cut_as_needed(morph: Morph, leg: Leg) -> Bool {
   start = morph.counts(:solid(leg.index), alignment.as_supplied)
   end = morph.counts(:solid(leg.index + 1), alignment.as_supplied)
   leg.cuts == if start == end { timeline.cuts_to_check(leg.steps) } else { 1 }
@@ -90,9 +91,25 @@ pub type Search {
   // The two scores that are printed are complete.
   claim not @best.is_partial and not @tried[0].is_partial
 
+// Whether `moments` are counted with the best attempt's alignment, and change just as much as its
+// score says, and no more than they would with any alignment that was tried.
+pub spec fn Search.has_best_attempt(self, morph: Morph) -> Bool {
+  is_cut_as_needed(morph, @leg)
+    and are_counts_along(@moments, morph, @leg, @best.guess.alignment)
+    and changes_in(@moments) == @best.changes
+    and every attempt in @tried {
+      attempt.is_fairly_scored(morph, @leg) and changes_in(@moments) <= attempt.changes
+    }
+}
+
 fn Search.record(edit self, attempt: Attempt, take moments: List<Counts>) {
   proved require not (attempt.is_partial and attempt.beats(@best))
-  claim identical(@tried, old @tried + [attempt])
+  claim identical(@tried, old @tried + [attempt]) and @leg == old @leg
+  claim if attempt.beats(old @best) {
+    identical(@best, attempt) and @moments == old moments
+  } else {
+    identical(@best, old @best) and @moments == old @moments
+  }
 
   if attempt.beats(@best) {
     @best = attempt
@@ -112,10 +129,7 @@ pub fn align(morph: Morph, index: Size, steps: Size, tries: Tries) -> Search {
   require steps > 0
   claim 1 <= result.tried.size <= tries
   claim result.leg.index == index and result.leg.steps == steps
-  claim is_cut_as_needed(morph, result.leg)
-
-  claim every attempt in result.tried { attempt.is_fairly_scored(morph, result.leg) }
-  claim are_counts_along(result.moments, morph, result.leg, result.best.guess.alignment)
+  claim result.has_best_attempt(morph)
 
   (from, to) = (morph.fields[index], morph.fields[index + 1])
   start = morph.counts(:solid(index), alignment.as_supplied)
@@ -132,13 +146,31 @@ pub fn align(morph: Morph, index: Size, steps: Size, tries: Tries) -> Search {
     parallel.filled_by(leg.last() - 1, at => morph.counts(leg.stage(at + 1), obvious[0].alignment))
   moments = [start] + between + [end]
   first = score(obvious[0], leg, moments.map(counts => some(counts)))
+  prove are_counts_along(moments, morph, leg, obvious[0].alignment)
+  prove every counts: List<Counts> {
+    if are_counts_along(counts, morph, leg, obvious[0].alignment) { counts == moments }
+  }
+
+  prove first.is_fairly_scored(morph, leg)
   var search = Search { leg, tried: [first], best: first, moments }, rng = random.new(1)
   while search.tried.size < tries and search.best.changes > difference(start, end) {
+    invariant search.leg == leg
+    invariant are_counts_along(search.moments, morph, leg, search.best.guess.alignment)
+    invariant every attempt in search.tried { attempt.is_fairly_scored(morph, leg) }
+
     guess = obvious.get(search.tried.size) else search.best.guess.nudged(size, edit rng)
     (attempt, counts) = search.measure(morph, guess)
+    prove attempt.is_fairly_scored(morph, leg)
+    prove if attempt.beats(search.best) {
+      are_counts_along(counts, morph, leg, attempt.guess.alignment)
+    }
+
     search.record(attempt, counts)
   }
 
+  prove is_cut_as_needed(morph, search.leg)
+  prove search.best.is_fairly_scored(morph, leg)
+  prove changes_in(search.moments) == search.best.changes
   search
 }
 
@@ -160,24 +192,119 @@ fn Search.measure(self, morph: Morph, guess: Guess) -> (Attempt, List<Counts>) {
   var seen = List.filled_by(last + 1, at => if 0 < at < last { none } else { some(@moments[at]) })
   var reach = 2
   loop {
+    invariant seen.size == last + 1 and seen[0] == @moments[0] and seen[last] == @moments[last]
+    invariant every at in 1..last {
+      if seen[at] is some(counts) { counts == morph.counts(@leg.stage(at), guess.alignment) }
+    }
+
     attempt = score(guess, @leg, seen)
+    prove every counts: List<Counts> {
+      if are_counts_along(counts, morph, @leg, guess.alignment) { is_part_of(seen, counts) }
+    }
+
     if not (attempt.is_partial and attempt.beats(@best)) { return (attempt, counted(seen)) }
 
     due = inner.filter(
       at => seen[at] is none and tears.any(tear => tear - reach <= at < tear + reach)
     )
     found = parallel.map(due, at => morph.counts(@leg.stage(at), guess.alignment))
-    for at, counts in found { seen[due[at]] = counts }
+    for at, counts in found {
+      invariant seen.size == last + 1 and seen[0] == @moments[0] and seen[last] == @moments[last]
+      invariant every moment in 1..last {
+        if seen[moment] is some(known) {
+          known == morph.counts(@leg.stage(moment), guess.alignment)
+        }
+      }
+
+      seen[due[at]] = counts
+    }
+
     reach *= 2
   }
 }
 
 // `seen` has none for a moment that hasn't been counted. Counting it can only raise the score.
 fn score(guess: Guess, leg: Leg, seen: [Counts?]) -> Attempt {
+  proved require seen.size > 0 and seen[0] is not none
+  claim identical(result.guess, guess) and result.is_partial == seen.has(none)
+  claim every counts: List<Counts> {
+    if is_part_of(seen, counts) {
+      if result.is_partial {
+        result.changes <= changes_in(counts)
+      } else {
+        result.changes == changes_in(counts)
+      }
+    }
+  }
+
+  prove every counts: List<Counts> {
+    if is_part_of(seen, counts) {
+      changes_in(seen.filter_map(known => known)) <= changes_in(counts)
+    }
+  } by {
+    if is_part_of(seen, counts) { skipping_adds_no_changes(seen, counts) }
+  }
+
   frames = List.filled_by(leg.steps, step => seen[step * leg.cuts])
   strays =
     frames.count(counts => counts is not none and counts != seen[0] and counts != seen[leg.last()])
   Attempt { guess, changes: count_changes(counted(seen)), strays, is_partial: seen.has(none) }
 }
 
-fn counted(seen: [Counts?]) -> List<Counts> { seen.filter_map(counts => counts) }
+fn counted(seen: [Counts?]) -> List<Counts> {
+  claim result == seen.filter_map(known => known)
+  claim if not seen.has(none) { is_part_of(seen, result) }
+
+  proof if not seen.has(none) { nothing_skipped(seen) }
+  seen.filter_map(known => known)
+}
+
+// Whether each moment that has been counted has the same counts in both.
+spec fn is_part_of(seen: [Counts?], counts: [Counts]) -> Bool {
+  seen.size == counts.size and every at in 0..seen.size {
+    if seen[at] is some(known) { known == counts[at] }
+  }
+}
+
+pub proof fn frames_are_moments(counts: [Counts], morph: Morph, leg: Leg, aligned: Alignment) {
+  require are_counts_along(counts, morph, leg, aligned)
+  claim every step in 1..leg.steps {
+    counts[step * leg.cuts] == morph.counts(:melting(leg.index, step, leg.steps), aligned)
+  }
+}
+
+proof fn nothing_skipped(seen: [Counts?]) {
+  require not seen.has(none)
+  claim is_part_of(seen, seen.filter_map(known => known))
+
+  if seen.size > 0 { nothing_skipped(seen[..seen.size - 1]) }
+}
+
+// Going straight from one counted moment to the next is never the longer way.
+proof fn skipping_adds_no_changes(seen: [Counts?], counts: [Counts]) {
+  require is_part_of(seen, counts), seen.size > 0, seen[0] is not none
+
+  spec kept = seen.filter_map(known => known)
+  claim kept.size > 0
+  claim changes_in(kept) + changes_between(kept[kept.size - 1], counts[counts.size - 1])
+    <= changes_in(counts)
+
+  if seen.size > 1 {
+    last = seen.size - 1
+    skipping_adds_no_changes(seen[..last], counts[..last])
+    one_more_moment(counts)
+    prove seen == seen[..last] + [seen[last]]
+    if seen[last] is some(known) {
+      prove kept == seen[..last].filter_map(each_known => each_known) + [known]
+      one_more_moment(kept)
+    }
+  }
+}
+
+proof fn one_more_moment(moments: [Counts]) {
+  require moments.size > 1
+
+  spec last = moments.size - 1
+  claim changes_in(moments)
+    == changes_in(moments[..last]) + changes_between(moments[last - 1], moments[last])
+}

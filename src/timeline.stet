@@ -63,6 +63,12 @@ pub fn Leg.last(self) -> Size { @steps * @cuts }
 
 // Returns what there is at a moment between the leg's two solids.
 pub fn Leg.stage(self, moment: Size) -> Stage {
+  // The moments are evenly spaced.
+  claim result is :melting(leg, step, steps)
+    and leg == @index
+    and steps > 0
+    and step * (@steps * @cuts) == moment * steps
+
   if moment % @cuts == 0 {
     :melting(@index, moment / @cuts, @steps)
   } else {
