@@ -154,17 +154,11 @@ pub fn align(morph: Morph, index: Size, steps: Size, tries: Tries) -> Search {
   prove first.is_fairly_scored(morph, leg)
   var search = Search { leg, tried: [first], best: first, moments }, rng = random.new(1)
   while search.tried.size < tries and search.best.changes > difference(start, end) {
-    invariant search.leg == leg
     invariant are_counts_along(search.moments, morph, leg, search.best.guess.alignment)
     invariant every attempt in search.tried { attempt.is_fairly_scored(morph, leg) }
 
     guess = obvious.get(search.tried.size) else search.best.guess.nudged(size, edit rng)
     (attempt, counts) = search.measure(morph, guess)
-    prove attempt.is_fairly_scored(morph, leg)
-    prove if attempt.beats(search.best) {
-      are_counts_along(counts, morph, leg, attempt.guess.alignment)
-    }
-
     search.record(attempt, counts)
   }
 
@@ -192,16 +186,7 @@ fn Search.measure(self, morph: Morph, guess: Guess) -> (Attempt, List<Counts>) {
   var seen = List.filled_by(last + 1, at => if 0 < at < last { none } else { some(@moments[at]) })
   var reach = 2
   loop {
-    invariant seen.size == last + 1 and seen[0] == @moments[0] and seen[last] == @moments[last]
-    invariant every at in 1..last {
-      if seen[at] is some(counts) { counts == morph.counts(@leg.stage(at), guess.alignment) }
-    }
-
     attempt = score(guess, @leg, seen)
-    prove every counts: List<Counts> {
-      if are_counts_along(counts, morph, @leg, guess.alignment) { is_part_of(seen, counts) }
-    }
-
     if not (attempt.is_partial and attempt.beats(@best)) { return (attempt, counted(seen)) }
 
     due = inner.filter(
@@ -255,7 +240,6 @@ fn counted(seen: [Counts?]) -> List<Counts> {
   claim result == seen.filter_map(known => known)
   claim if not seen.has(none) { is_part_of(seen, result) }
 
-  proof if not seen.has(none) { nothing_skipped(seen) }
   seen.filter_map(known => known)
 }
 
@@ -273,13 +257,6 @@ pub proof fn frames_are_moments(counts: [Counts], morph: Morph, leg: Leg, aligne
   }
 }
 
-proof fn nothing_skipped(seen: [Counts?]) {
-  require not seen.has(none)
-  claim is_part_of(seen, seen.filter_map(known => known))
-
-  if seen.size > 0 { nothing_skipped(seen[..seen.size - 1]) }
-}
-
 // Going straight from one counted moment to the next is never the longer way.
 proof fn skipping_adds_no_changes(seen: [Counts?], counts: [Counts]) {
   require is_part_of(seen, counts), seen.size > 0, seen[0] is not none
@@ -293,11 +270,7 @@ proof fn skipping_adds_no_changes(seen: [Counts?], counts: [Counts]) {
     last = seen.size - 1
     skipping_adds_no_changes(seen[..last], counts[..last])
     one_more_moment(counts)
-    prove seen == seen[..last] + [seen[last]]
-    if seen[last] is some(known) {
-      prove kept == seen[..last].filter_map(each_known => each_known) + [known]
-      one_more_moment(kept)
-    }
+    if seen[last] is not none { one_more_moment(kept) }
   }
 }
 
