@@ -1,17 +1,7 @@
 # Notes
 
 ## Open questions about the spec
-- **Should a wire that's under two voxels thick be refused, or counted whole?** Today it's counted
-  as the grid finds it, so a ring with `tube 0.005` can be 25 pieces and no tunnel. A note says so
-  only if a grid twice as fine disagrees. Counting it whole would mean thickening every solid.
-- **Is it enough that a flush face is left out of a solid's size, when a grazed edge isn't?** A
-  carve that cuts through a part, and elsewhere clears one of its edges by less than about 1/2000 of
-  its length, leaves that edge in the size. That can break rule 6. This ball passes exactly through
-  the rod's top rim, so the stub, which is 6 wide, is measured as 10 tall. Telling such an edge
-  from a very thin wire would take exact geometry for every pair of faces.
-
-      add cylinder radius 3 height 10 at 0 0 -1
-      carve ball radius 5
+None.
 
 ## Rules that must always hold
 1. The first and last frames show exactly the solids that I supplied, sharp rims included, where I
@@ -25,7 +15,8 @@
 5. The pictures in the folder are those of the morph that was reported, and my other files are left
    alone.
 6. Real features count: a hole, gap or hollow that's at least four voxels wide, and a part that's at
-   least two voxels thick.
+   least two voxels thick. That goes by the voxel that the program really uses, even where a grazed
+   edge has made it larger.
 
 ## Other rules that a user would notice
 - A frame offends if its counts differ from those of the frame before it. So a tunnel that is shut

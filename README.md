@@ -72,12 +72,18 @@ The rule is the same for every frame, for the search and for the notes. The pict
 A voxel is the largest solid's longest side divided by `--grid`. These are the rule's limits:
 - A hole, gap or hollow counts if it's at least four voxels wide. A narrower one may be taken as
   closed, depending on how it lies on the grid, and under two voxels it usually is.
-- A part counts if it's at least two voxels thick. A thinner wire or speck may be broken up or
-  missed. A wall is seen down to 1/32 of a voxel, so sharp rims are counted right, unless they
-  taper at only a degree or two.
-- A solid is measured, to within a few percent, by what's left after carving. But if a carve only
-  just reaches a corner or an edge of what it removes, that can still count toward the size, and
-  make the voxels larger. Let such a carve stick out a little. NOTES.md has an example.
+- A part counts if it's at least two voxels thick. A thinner wire or speck is counted as the grid
+  finds it, and may be broken up or missed: a ring with `tube 0.005` can be 25 pieces and no tunnel.
+  A wall is seen down to 1/32 of a voxel, so sharp rims are counted right, unless they taper at only
+  a degree or two.
+- A solid is measured, to within a few percent, by what's left after carving. But if a carve cuts
+  through a part, and elsewhere clears a corner or an edge of it by less than about 1/2000 of its
+  length, that can still count toward the size. The voxels are then larger, and the limits above go
+  by those. Let such a carve stick out a little. This ball passes exactly through the rod's top rim,
+  so the stub, which is 6 wide, is measured as 10 tall:
+
+      add cylinder radius 3 height 10 at 0 0 -1
+      carve ball radius 5
 
 ## How it aligns
 
