@@ -67,7 +67,8 @@ mug. Give it a halfway shape, such as the mug before it's hollowed.
 **A piece, tunnel or cavity counts only if it's still there when the shape is given a coat of paint
 one voxel thick.** So pieces that the coat joins are one, and a hole that it plugs or a hollow that
 it fills isn't counted. Nor is anything that the coat alone makes, as when it closes a C into an O.
-The rule is the same for every frame, for the search and for the notes. The pictures get no coat.
+The rule is the same for every frame and checked moment, for the search and for the notes. The
+pictures get no coat.
 
 A voxel is the largest solid's longest side divided by `--grid`. These are the rule's limits:
 - A hole, gap or hollow counts if it's at least four voxels wide. A narrower one may be taken as
@@ -90,7 +91,8 @@ A voxel is the largest solid's longest side divided by `--grid`. These are the r
 From each solid to the next, it tries them as supplied, center on center, and hole on hole, turned
 in several ways, and then nudges the best so far. The pair glides, turns and grows as it melts, so
 that each solid appears just as it was supplied. The attempt in which the fewest pieces, tunnels and
-cavities come or go wins. The search isn't exhaustive, so it can miss a tear-free morph.
+cavities come or go wins, and one that's sure to lose is given up early. The search isn't
+exhaustive, so it can miss a tear-free morph.
 
 A leg is the melt from one solid to the next. If its two solids have the same three counts, it's
 also counted at **checked moments** between its frames: each step is cut into the fewest equal
@@ -116,16 +118,18 @@ Proved, for runs that don't panic:
   Any other frame blends the solids on either side of it, and is given the kept attempt's alignment.
   Reading the scene, the parts' geometry and the blend's arithmetic are only tested.
 - **The counts.** Each frame's are those of its own shape, by one rule and with one size of voxel.
-  That the rule counts correctly is only tested.
-- **The best attempt.** Each attempt's score is how many pieces, tunnels and cavities come or go
-  with its alignment. The frames change just as much as the kept attempt's score says, and no
-  attempt on record scores less. The first attempt is as supplied. Which others are tried, and how
-  ties are broken, are only tested.
+  So are each checked moment's. A leg has checked moments just when its solids' counts agree, and
+  they're evenly spaced, and as many as is said above. That the rule counts correctly is only
+  tested.
+- **The best attempt.** The kept attempt's score is how many pieces, tunnels and cavities come or go
+  over the morph's own frames and checked moments. No alignment on record changes them less at those
+  same moments, even one that was given up early. The first attempt is as supplied, and its score is
+  exact too. Which others are tried, when the search stops and how ties are broken are only tested.
 - **The report.** It's of the same frames as the pictures, and is printed after they're all saved.
-  Its verdict says "Tear-free" exactly when every frame has the same three counts. Otherwise it
-  lists every frame that differs from the one before, in order, and no other. It names the kept
+  Its verdict says "Tear-free" exactly when every frame and checked moment has the same three
+  counts. Otherwise it lists every offending frame, in order, and no other. It names the kept
   attempt, and sets its score against the one as supplied. The table's rows, the solids' names, the
-  words for each change and the notes are only tested.
+  words for each change, which moment they give, and the notes are only tested.
 - **The pictures.** Every frame is saved under its own number. It's drawn from the shape that was
   counted, through the morph's one camera, and its caption has its own number and counts. The
   drawing itself, the lettering, the timeline and the spelling of the files' names are only tested.
@@ -143,10 +147,12 @@ Only tested:
   wall which a carve leaves is still part of the solid.
 - That the field which is counted and drawn has just the blend's shape, on random morphs too.
 - That two runs which save into one folder take turns, and leave only the later one's frames.
+- The whole search and each offending frame's line, against a plain version that counts every
+  checked moment of every alignment, on random morphs.
 - The report's table and verdict, against a plain version. The saved pictures are read back, and
   compared with the report.
 
 Checked at run time: files other than the scene and the folder are out of the program's reach.
 
-The scripts in test/ run the examples and the largest sizes. slow/ has one for the most frames,
-and one that counts a bowl at every grid from 32 to 256.
+The scripts in test/ run the examples, a doughnut straight into a mug, and the largest sizes. slow/
+has one for the most frames, and one that counts a bowl at every grid from 32 to 256.
