@@ -255,6 +255,12 @@ pub proof fn frames_are_moments(counts: [Counts], morph: Morph, leg: Leg, aligne
   claim every step in 1..leg.steps {
     counts[step * leg.cuts] == morph.counts(:melting(leg.index, step, leg.steps), aligned)
   }
+
+  // Without this step the proof takes a long search.
+  prove every step in 1..leg.steps {
+    0 < step * leg.cuts < leg.steps * leg.cuts
+      and leg.stage(step * leg.cuts) == :melting(leg.index, step, leg.steps)
+  }
 }
 
 // Going straight from one counted moment to the next is never the longer way.
