@@ -17,13 +17,19 @@ None.
 6. Real features count: a hole, gap or hollow that's at least four voxels wide, and a part that's at
    least two voxels thick. That goes by the voxel that the program really uses, even where a grazed
    edge has made it larger.
+7. `--halfway` never makes a leg worse. The kept route has no more changes than any that was tried,
+   or than that leg has without the option.
+8. A filled form has its solid's counts and contains all of it. Every supplied solid is shown
+   exactly, at the frame number that it has without the option.
+9. Without `--halfway`, no filled form is made or shown. With it, rules 1 to 6 cover every stretch.
 
 ## Other rules that a user would notice
 - A frame offends if its counts differ from those of the frame before it. So a tunnel that is shut
   from frame 10 to frame 14 lists frames 10 and 15. Such a frame's line gives just that difference,
   whatever happened at the checked moments before it.
 - Frames are numbered from 0. Legs share them equally, and the earlier legs get any left over. There
-  have to be at least as many frames as solids.
+  have to be at least as many frames as solids. A route's stretches share its leg's steps in the
+  same way.
 - A blend starts and ends slowly.
 - A voxel is solid if its center is inside. If a wall passes between two neighbors' centers, the
   nearer one is solid too. A voxel is coat if it isn't solid, and the shape is within one voxel of
@@ -37,8 +43,15 @@ None.
   attempts that change equally, the one with fewer frames unlike both solids wins, and then the
   earlier. The checked moments between frames don't count toward that. An alignment at most doubles
   or halves a solid's size.
+- A filled form's longest side, and its solid's, are measured as they are for the size of a voxel,
+  so to within a few percent. One that's over 1.5 times as long by only a rounding error is allowed.
+- Two shapes have the very same voxels if the same ones are solid, where the shapes were supplied.
+  The coat and the color aren't compared.
+- A stretch between two shapes whose counts differ is scored and listed by its frames alone, as such
+  a leg is.
 - The same scene and options always give the same output.
-- The camera is fitted to the whole morph, and doesn't move.
+- The camera is fitted to the whole morph, and doesn't move. A filled form that's on no winning
+  route has no effect on it.
 - The report is printed after the pictures are saved. A run that's stopped while it saves leaves
   some of its own frames, and none from an earlier run.
 - A run waits to save while another is saving in the same folder, and then replaces its frames.
