@@ -1,5 +1,4 @@
 // The frames of a morph's best attempt.
-import parallel
 import ./alignment { Alignment, as_supplied }
 import ./morph { Morph }
 import ./search { Search, Tries }
@@ -16,17 +15,22 @@ pub data Frame {
 // There's a search for each leg.
 pub data Film { searches: List<Search>, frames: List<Frame> }
 
-// Whether a leg's frames, and the checked moments between them, are all the moments that its best
-// attempt was scored on.
-spec fn Film.has_every_moment(self, leg: Size) -> Bool {
-  first = timeline.frame_of_solid(leg, @searches.size, @frames.size)
-  last = timeline.frame_of_solid(leg + 1, @searches.size, @frames.size)
-  if not (leg < @searches.size and 0 <= first < last < @frames.size) { return false }
-  (moments, cuts) = (@searches[leg].moments, @searches[leg].leg.cuts)
-  moments.size == (last - first) * cuts + 1
-    and every step in 0..=last - first { @frames[first + step].counts == moments[step * cuts] }
-    and every step in 1..=last - first {
-      @frames[first + step].between == moments[(step - 1) * cuts + 1..step * cuts]
+// Whether the frames from `first` on are all of a leg's steps, in order and aligned as in its best
+// attempt, with all the moments that the attempt was scored on.
+spec fn shows(frames: [Frame], first: Int, search: Search) -> Bool {
+  (index, steps, cuts) = (search.leg.index, search.leg.steps, search.leg.cuts)
+  0 <= first
+    and first + steps < frames.size
+    and search.moments.size == steps * cuts + 1
+    and frames[first].stage == :solid(index)
+    and frames[first + steps].stage == :solid(index + 1)
+    and every step in 1..steps {
+      frames[first + step].stage == :melting(index, step, steps)
+        and identical(frames[first + step].alignment, search.best.guess.alignment)
+    }
+    and every step in 0..=steps { frames[first + step].counts == search.moments[step * cuts] }
+    and every step in 1..=steps {
+      frames[first + step].between == search.moments[(step - 1) * cuts + 1..step * cuts]
     }
 }
 
@@ -40,91 +44,42 @@ pub fn plan(morph: Morph, frame_count: FrameCount, tries: Tries) -> Film {
     result.frames.any(frame => frame.stage == :solid(index))
   }
 
-  claim result.frames.map(frame => frame.stage) == timeline.stages(morph.fields.size, frame_count)
-
   // Each frame's counts are those of its own shape, on the morph's one grid.
   claim every frame in result.frames {
     frame.counts == morph.shape(frame.stage, frame.alignment).counts(morph.spacing)
   }
 
-  // Each blend is aligned as in the attempt that its leg's search kept.
+  // Each leg has its share of the steps, and is shown as in the attempt that its search kept.
   claim result.searches.size == morph.fields.size - 1
-  claim every frame in result.frames {
-    if frame.stage is :melting(leg, _, _) {
-      leg < result.searches.size
-        and identical(frame.alignment, result.searches[leg].best.guess.alignment)
-    }
-  }
-
-  // Each leg is counted at the very moments that its best attempt was scored on.
   claim every leg, found in result.searches {
     found.leg.index == leg
-      and found.leg.steps == timeline.steps_in_leg(leg, result.searches.size, frame_count)
+      and found.leg.steps == timeline.share(leg, result.searches.size, frame_count - 1)
       and found.has_best_attempt(morph)
+      and shows(result.frames, timeline.start(leg, result.searches.size, frame_count - 1), found)
   }
-
-  claim every leg in 0..result.searches.size { result.has_every_moment(leg) }
 
   legs = morph.fields.size - 1
   searches = List.filled_by(legs, leg => {
-    search.align(morph, leg, timeline.steps_in_leg(leg, legs, frame_count), tries)
+    search.align(morph, leg, timeline.share(leg, legs, frame_count - 1), tries)
   })
 
-  frames = parallel.map(timeline.stages(morph.fields.size, frame_count), stage => {
-    alignment = if stage is :melting(leg, _, _) {
-      searches[leg].best.guess.alignment
-    } else {
-      as_supplied
-    }
-
-    Frame {
-      stage,
-      alignment,
-      counts: morph.counts(stage, alignment),
-      between: moments_before(searches, stage),
-    }
-  })
-
-  prove every leg in 0..legs {
-    searches[leg].leg.index == leg
-      and searches[leg].leg.steps == timeline.steps_in_leg(leg, legs, frame_count)
-      and search.are_counts_along(
-        searches[leg].moments,
-        morph,
-        searches[leg].leg,
-        searches[leg].best.guess.alignment,
-      )
-  }
-
-  prove every leg in 0..legs {
-    first = timeline.frame_of_solid(leg, legs, frame_count)
-    every step in 0..=searches[leg].leg.steps {
-      frames[first + step].counts == searches[leg].moments[step * searches[leg].leg.cuts]
-    }
-  } by {
-    search.frames_are_moments(
-      searches[leg].moments,
-      morph,
-      searches[leg].leg,
-      searches[leg].best.guess.alignment,
-    )
-  }
-
-  prove every leg in 0..legs {
-    first = timeline.frame_of_solid(leg, legs, frame_count)
-    cuts = searches[leg].leg.cuts
-    every step in 1..=searches[leg].leg.steps {
-      frames[first + step].between == searches[leg].moments[(step - 1) * cuts + 1..step * cuts]
-    }
-  }
-
+  var frames: List<Frame> = [
+    Frame { stage: :solid(0), alignment: as_supplied, counts: searches[0].moments[0] },
+  ]
+  for found in searches { frames.append(frames_after_start(found)) }
   Film { searches, frames }
 }
 
-fn moments_before(searches: [Search], stage: Stage) -> [Counts] {
-  match stage {
-    :solid(0) => []
-    :solid(index) => searches[index - 1].moments_before(searches[index - 1].leg.steps)
-    :melting(leg, step, _) => searches[leg].moments_before(step)
-  }
+// Returns a frame for each step of a search's best attempt.
+fn frames_after_start(search: Search) -> List<Frame> {
+  leg = search.leg
+  List.filled_by(leg.steps, done => {
+    step = done + 1
+    Frame {
+      stage: if step < leg.steps { leg.stage(step * leg.cuts) } else { :solid(leg.index + 1) },
+      alignment: if step < leg.steps { search.best.guess.alignment } else { as_supplied },
+      counts: search.moments[step * leg.cuts],
+      between: search.moments_before(step),
+    }
+  })
 }

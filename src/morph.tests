@@ -2,7 +2,7 @@ import shading
 import ./alignment { as_supplied }
 import ./geometry { vec }
 import ./random_morphs
-import ./samples { ball, cup, doughnut, morph_of }
+import ./samples { ball, cup, doughnut, morph_of, stages_of }
 
 test "halfway between two balls is a ball of the middle size" {
   morph = morph_of([ball, "add ball radius 2"])
@@ -12,20 +12,18 @@ test "halfway between two balls is a ball of the middle size" {
 
 test "a ball opens a tunnel on its way to a doughnut" {
   morph = morph_of([ball, doughnut])
-  expect timeline.stages(2, 6).map(stage => morph.counts(stage, as_supplied).tunnels)
-    == [0, 0, 0, 0, 1, 1]
+  expect stages_of(6).map(stage => morph.counts(stage, as_supplied).tunnels) == [0, 0, 0, 0, 1, 1]
 }
 
 test "solids that are far apart vanish in between, and need no huge grid" {
   morph = morph_of([ball, "add ball radius 1 at 900000 900000 0"])
-  expect timeline.stages(2, 5).map(stage => morph.counts(stage, as_supplied).pieces)
-    == [1, 0, 0, 0, 1]
+  expect stages_of(5).map(stage => morph.counts(stage, as_supplied).pieces) == [1, 0, 0, 0, 1]
 }
 
 test "a doughnut loses its hole as it melts into one that lies flat, unless it turns" {
   morph = morph_of([doughnut, "add ring radius 1 tube 0.45 axis z at 0 0 1"])
   turning = Alignment { to: vec(0, 0, 1), turn: vec(90.0.to_radians(), 0, 0) }
-  stages = timeline.stages(2, 9)
+  stages = stages_of(9)
   expect stages.any(stage => morph.counts(stage, as_supplied).tunnels != 1)
   expect stages.all(stage => morph.counts(stage, turning) == morph.counts(stages[0], turning))
 }
@@ -111,7 +109,7 @@ test "a blend's bounds allow for the depth of a solid that has been scaled up" {
 
 test "a supplied solid has its own color, and a blend's is nearest to the nearer solid's" {
   morph = morph_of(["color ff0000; {ball}", "color 0000ff; {ball}"])
-  colors = timeline.stages(2, 4).map(stage => morph.shape(stage, as_supplied).color())
+  colors = stages_of(4).map(stage => morph.shape(stage, as_supplied).color())
   expect colors[0] == shading.srgb(0xff0000) and colors[3] == shading.srgb(0x0000ff)
   expect colors[1].r > colors[1].b > 0 and colors[2].b > colors[2].r > 0
 }

@@ -4,7 +4,6 @@ import ./film
 import ./morph { Morph }
 import ./random_morphs
 import ./samples { ball, cup, doughnut, morph_of }
-import ./timeline
 
 const side: Side = 64
 
@@ -76,7 +75,7 @@ test "a brim that's too thin to have a voxel is drawn whole, supplied or blended
   brim = "add cylinder radius 1 height {each(0.05, 0.005)} axis y"
   morph = morph_of(["add ball radius 0.3; {brim}", "add ball radius 0.4; {brim}"])
   camera = level_camera(morph)
-  shape = morph.shape(each(timeline.stages(2, 4)), alignment.as_supplied)
+  shape = morph.shape(each(samples.stages_of(4)), alignment.as_supplied)
   pixels = draw(shape, camera, side).pixels
   for at in 0..side * side {
     point = camera.point((F64(at % side) + 0.5) / 64, (F64(at / side) + 0.5) / 64)

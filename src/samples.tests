@@ -2,6 +2,7 @@
 import ./morph { Morph }
 import ./scene
 import ./solids { Solid }
+import ./timeline { Stage }
 
 pub const doughnut = "add ring radius 1 tube 0.45 axis y"
 pub const cup = "add cylinder radius 1 height 2; carve cylinder at 0 0 0.2 radius 0.7 height 1.6"
@@ -22,4 +23,10 @@ pub fn solid(parts: Str) -> Solid { scene.parse(scene_text([parts, ball]))[0] }
 
 pub fn morph_of(parts: [Str], voxels: Int = 16) -> Morph {
   Morph(scene.parse(scene_text(parts)), voxels)
+}
+
+// Returns what each frame shows, in a morph of two solids.
+pub fn stages_of(frames: Size) -> List<Stage> {
+  between: List<Stage> = List.filled_by(frames - 2, at => :melting(0, at + 1, frames - 1))
+  [Stage.solid(0)] + between + [Stage.solid(1)]
 }
