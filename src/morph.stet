@@ -6,6 +6,7 @@ import ./field { Field }
 import ./geometry { Bounds, Vec }
 import ./grid { Grid }
 import ./scene { Solids }
+import ./solids { Solid }
 import ./timeline { Stage }
 import ./topology { Counts }
 
@@ -37,7 +38,7 @@ pub fn Morph.new(solids: Solids, voxels: Int) -> Morph {
 }
 
 // The shape in one frame. Its `distance` defines it, and it's counted and drawn by its `clearance`.
-pub type Shape = supplied(read Field) | blended(Blend)
+pub type Shape = unblended(solid: read Solid, bounds: Bounds) | blended(Blend)
 
 // `share` runs from 0, for all of `from`, to 1.
 pub type Blend { from: Posed, to: Posed, share: F64 }
@@ -53,7 +54,9 @@ fn Posed.thickness(self) -> F64 { @field.thickness * @pose.scale }
 // `alignment` is that of the stage's leg. It has no effect on a supplied solid.
 pub fn Morph.shape(self, stage: Stage, alignment: Alignment) -> Shape {
   claim if stage is :solid(index) {
-    result is :supplied(field) and identical(field, @fields[index])
+    result is :unblended(solid, bounds)
+      and identical(solid, @fields[index].solid)
+      and identical(bounds, @fields[index].bounds)
   }
 
   claim if stage is :melting(leg, _, _) {
@@ -63,7 +66,7 @@ pub fn Morph.shape(self, stage: Stage, alignment: Alignment) -> Shape {
   }
 
   match stage {
-    :solid(index) => :supplied(@fields[index])
+    :solid(index) => :unblended(@fields[index].solid, @fields[index].bounds)
     :melting(leg, step, steps) => {
       share = ease(F64(step) / F64(steps))
       (from_pose, to_pose) = alignment.poses(share)
@@ -78,20 +81,20 @@ fn ease(time: F64) -> F64 { time * time * (3 - 2 * time) }
 
 // Returns a number that's negative inside the shape, and is roughly the distance to its surface.
 pub fn Shape.distance(self, point: Vec) -> F64 {
-  claim if self is :supplied(field) { identical(result, field.solid.clearance(point)) }
+  claim if self is :unblended(solid, _) { identical(result, solid.clearance(point)) }
 
   match self {
-    :supplied(field) => field.solid.clearance(point)
+    :unblended(solid, _) => solid.clearance(point)
     :blended(blend) => blend.mix(blend.from.distance(point), blend.to.distance(point))
   }
 }
 
 // Returns a number that's negative just where `distance` is, but never overlooks a thin wall.
 pub fn Shape.clearance(self, point: Vec) -> F64 {
-  claim if self is :supplied(field) { identical(result, field.solid.clearance(point)) }
+  claim if self is :unblended(solid, _) { identical(result, solid.clearance(point)) }
 
   match self {
-    :supplied(field) => field.solid.clearance(point)
+    :unblended(solid, _) => solid.clearance(point)
     :blended(blend) => blend.clearance(point)
   }
 }
@@ -116,7 +119,7 @@ fn Blend.mix(self, from: F64, to: F64) -> F64 {
 
 pub fn Shape.color(self) -> Rgb {
   match self {
-    :supplied(field) => field.solid.color
+    :unblended(solid, _) => solid.color
     :blended(blend) =>
       blend.from.field.solid.color.mix(blend.to.field.solid.color, F32(blend.share))
   }
@@ -125,7 +128,7 @@ pub fn Shape.color(self) -> Rgb {
 // Returns a box that holds all of the shape.
 pub fn Shape.bounds(self) -> Bounds {
   match self {
-    :supplied(field) => field.bounds
+    :unblended(_, bounds) => bounds
     :blended(blend) => blend.bounds()
   }
 }

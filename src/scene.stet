@@ -90,7 +90,7 @@ fn read_part(edit words: Words, action: Action) -> Part {
     }
   }
 
-  Part { action, form, center, axis }
+  Part { action, form, center, axis, line: words.line }
 }
 
 fn read_number(edit words: Words) -> F64 {

@@ -13,10 +13,10 @@ test "a scene is read into its solids" {
   found = parse(sample)
   expect found.map(solid => copy solid.name) == ["doughnut", "bead"]
   expect found[0].color == shading.srgb(0xff0000)
-  expect found[0].parts == [Part { action: :add, form: :ring(1, 0.4), axis: vec(0, 1, 0) }]
+  expect found[0].parts == [Part { action: :add, form: :ring(1, 0.4), axis: vec(0, 1, 0), line: 5 }]
   expect found[1].parts == [
-    Part { action: :add, form: :ball(2), center: vec(1, -2, 3.5) },
-    Part { action: :carve, form: :cylinder(0.5, 5), axis: vec(0, 0, -1) },
+    Part { action: :add, form: :ball(2), center: vec(1, -2, 3.5), line: 7 },
+    Part { action: :carve, form: :cylinder(0.5, 5), axis: vec(0, 0, -1), line: 8 },
   ]
 }
 

@@ -13,8 +13,8 @@ pub table Action {
   carve
 }
 
-// `axis` has length 1.
-pub data Part { action: Action, form: Form, center: Vec = origin, axis: Vec = up }
+// `axis` has length 1. `line` is the scene's line that gave the part, or 0 if none did.
+pub data Part { action: Action, form: Form, center: Vec = origin, axis: Vec = up, line: Size = 0 }
 
 // The parts apply in order, so one that's added later can fill what was carved earlier.
 pub data Solid { name: Text, color: Rgb, parts: List<Part> }

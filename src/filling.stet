@@ -1,0 +1,42 @@
+// Makes a solid's filled form, which is the solid without the carves that its counts don't need.
+import ./field { Field }
+import ./geometry { Bounds }
+import ./morph { Shape }
+import ./solids { Part, Solid }
+
+// `left_out` has the scene's lines for the carves that went, in rising order.
+pub data Filled { field: Field, left_out: List<Size> }
+
+// A filled form may be 1.5 times as long as its solid. The rest is for rounding, by which 0.9 is
+// more than 1.5 times 0.6.
+const most_growth: F64 = 1.500001
+
+// Returns none if no carve can go.
+pub fn fill(field: Field, spacing: F64) -> Filled? {
+  counts = Shape.unblended(field.solid, field.bounds).counts(spacing)
+  limit = most_growth * longest_side(field.bounds)
+
+  var kept = field.solid, bounds = field.bounds, left_out = List<Size>()
+  loop {
+    before = left_out.size
+    for at in reverse 0..kept.parts.size {
+      if kept.parts[at].action is not :carve { continue }
+      trial = Solid { ..kept, parts: kept.parts[..at] + kept.parts[at + 1..] }
+      box = trial.bounds()
+
+      // The size comes first, since a sliver may be cut from something far too large to count.
+      if longest_side(box) <= limit and Shape.unblended(trial, box).counts(spacing) == counts {
+        left_out.push(kept.parts[at].line)
+        (kept, bounds) = (trial, box)
+      }
+    }
+
+    if left_out.size == before { break }
+  }
+
+  if left_out.is_empty() { return none }
+  measured = Field.measure(kept, bounds, spacing) else panic("it has all of its solid's voxels")
+  Filled { field: measured, left_out: left_out.sorted() }
+}
+
+fn longest_side(box: Bounds) -> F64 { box.size().max_abs_component() }
