@@ -15,10 +15,10 @@ pub data Frame {
 // There's a search for each leg.
 pub data Film { searches: List<Search>, frames: List<Frame> }
 
-// Whether the frames from `first` on are all of a leg's steps, in order and aligned as in its best
-// attempt, with all the moments that the attempt was scored on.
+// Whether the frames from `first` on are all of a stretch's steps, in order and aligned as in its
+// best attempt, with all the moments that the attempt was scored on.
 spec fn shows(frames: [Frame], first: Int, search: Search) -> Bool {
-  (index, steps, cuts) = (search.leg.index, search.leg.steps, search.leg.cuts)
+  (index, steps, cuts) = (search.stretch.index, search.stretch.steps, search.stretch.cuts)
   0 <= first
     and first + steps < frames.size
     and search.moments.size == steps * cuts + 1
@@ -52,8 +52,8 @@ pub fn plan(morph: Morph, frame_count: FrameCount, tries: Tries) -> Film {
   // Each leg has its share of the steps, and is shown as in the attempt that its search kept.
   claim result.searches.size == morph.fields.size - 1
   claim every leg, found in result.searches {
-    found.leg.index == leg
-      and found.leg.steps == timeline.share(leg, result.searches.size, frame_count - 1)
+    found.stretch.index == leg
+      and found.stretch.steps == timeline.share(leg, result.searches.size, frame_count - 1)
       and found.has_best_attempt(morph)
       and shows(result.frames, timeline.start(leg, result.searches.size, frame_count - 1), found)
   }
@@ -72,13 +72,17 @@ pub fn plan(morph: Morph, frame_count: FrameCount, tries: Tries) -> Film {
 
 // Returns a frame for each step of a search's best attempt.
 fn frames_after_start(search: Search) -> List<Frame> {
-  leg = search.leg
-  List.filled_by(leg.steps, done => {
+  stretch = search.stretch
+  List.filled_by(stretch.steps, done => {
     step = done + 1
     Frame {
-      stage: if step < leg.steps { leg.stage(step * leg.cuts) } else { :solid(leg.index + 1) },
-      alignment: if step < leg.steps { search.best.guess.alignment } else { as_supplied },
-      counts: search.moments[step * leg.cuts],
+      stage: if step < stretch.steps {
+        stretch.stage(step * stretch.cuts)
+      } else {
+        :solid(stretch.index + 1)
+      },
+      alignment: if step < stretch.steps { search.best.guess.alignment } else { as_supplied },
+      counts: search.moments[step * stretch.cuts],
       between: search.moments_before(step),
     }
   })

@@ -1,10 +1,10 @@
-// Tries alignments for one leg of a morph, and keeps the one whose counts change least.
+// Tries alignments for one stretch of a morph, and keeps the one whose counts change least.
 import parallel
 import random
 import ./alignment { Alignment }
 import ./guesses { Guess }
 import ./morph { Morph }
-import ./timeline { Leg }
+import ./timeline { Stretch }
 import ./topology { Counts }
 
 pub type Tries = Int where it >= 1
@@ -35,27 +35,32 @@ spec fn changes_between(was: Counts, now: Counts) -> Int {
 
 spec fn come_or_go(was: Int, now: Int) -> Int { max(was, now) - min(was, now) }
 
-// Whether a leg is checked between its frames, if its two solids have the same counts, and
+// Whether a stretch is checked between its frames, if its two solids have the same counts, and
 // otherwise only at them.
-spec fn is_cut_as_needed(morph: Morph, leg: Leg) -> Bool {
-  start = morph.counts(:solid(leg.index), alignment.as_supplied)
-  end = morph.counts(:solid(leg.index + 1), alignment.as_supplied)
-  leg.cuts == if start == end { timeline.cuts_to_check(leg.steps) } else { 1 }
+spec fn is_cut_as_needed(morph: Morph, stretch: Stretch) -> Bool {
+  start = morph.counts(:solid(stretch.index), alignment.as_supplied)
+  end = morph.counts(:solid(stretch.index + 1), alignment.as_supplied)
+  stretch.cuts == if start == end { timeline.cuts_to_check(stretch.steps) } else { 1 }
 }
 
-// Whether these are the counts at all of a leg's moments, when it's aligned this way.
-pub spec fn are_counts_along(counts: [Counts], morph: Morph, leg: Leg, aligned: Alignment) -> Bool {
-  counts.size == leg.steps * leg.cuts + 1
-    and counts[0] == morph.counts(:solid(leg.index), alignment.as_supplied)
-    and counts[counts.size - 1] == morph.counts(:solid(leg.index + 1), alignment.as_supplied)
-    and every at in 1..counts.size - 1 { counts[at] == morph.counts(leg.stage(at), aligned) }
+// Whether these are the counts at all of a stretch's moments, when it's aligned this way.
+pub spec fn are_counts_along(
+  counts: [Counts],
+  morph: Morph,
+  stretch: Stretch,
+  aligned: Alignment,
+) -> Bool {
+  counts.size == stretch.steps * stretch.cuts + 1
+    and counts[0] == morph.counts(:solid(stretch.index), alignment.as_supplied)
+    and counts[counts.size - 1] == morph.counts(:solid(stretch.index + 1), alignment.as_supplied)
+    and every at in 1..counts.size - 1 { counts[at] == morph.counts(stretch.stage(at), aligned) }
 }
 
-// Whether the attempt's score is what its own alignment does at the leg's moments. If it's partial,
-// the alignment does at least that much.
-pub spec fn Attempt.is_fairly_scored(self, morph: Morph, leg: Leg) -> Bool {
+// Whether the attempt's score is what its own alignment does at the stretch's moments. If it's
+// partial, the alignment does at least that much.
+pub spec fn Attempt.is_fairly_scored(self, morph: Morph, stretch: Stretch) -> Bool {
   every counts: List<Counts> {
-    if are_counts_along(counts, morph, leg, @guess.alignment) {
+    if are_counts_along(counts, morph, stretch, @guess.alignment) {
       if @is_partial { @changes <= changes_in(counts) } else { @changes == changes_in(counts) }
     }
   }
@@ -79,10 +84,10 @@ fn count_changes(moments: [Counts]) -> Size {
 
 // All that has been tried. Of equally good attempts, the best is the earliest.
 pub type Search {
-  pub readonly leg: Leg,
+  pub readonly stretch: Stretch,
   pub readonly tried: List<Attempt>,
   pub readonly best: Attempt,
-  pub readonly moments: List<Counts>,  // the best attempt's counts at each of the leg's moments
+  pub readonly moments: List<Counts>,  // the best attempt's counts at each of the stretch's moments
 }
   claim any attempt in @tried { identical(attempt, @best) }
   claim every attempt in @tried { @best.changes <= attempt.changes }
@@ -94,17 +99,17 @@ pub type Search {
 // Whether `moments` are counted with the best attempt's alignment, and change just as much as its
 // score says, and no more than they would with any alignment that was tried.
 pub spec fn Search.has_best_attempt(self, morph: Morph) -> Bool {
-  is_cut_as_needed(morph, @leg)
-    and are_counts_along(@moments, morph, @leg, @best.guess.alignment)
+  is_cut_as_needed(morph, @stretch)
+    and are_counts_along(@moments, morph, @stretch, @best.guess.alignment)
     and changes_in(@moments) == @best.changes
     and every attempt in @tried {
-      attempt.is_fairly_scored(morph, @leg) and changes_in(@moments) <= attempt.changes
+      attempt.is_fairly_scored(morph, @stretch) and changes_in(@moments) <= attempt.changes
     }
 }
 
 fn Search.record(edit self, attempt: Attempt, take moments: List<Counts>) {
   proved require not (attempt.is_partial and attempt.beats(@best))
-  claim identical(@tried, old @tried + [attempt]) and @leg == old @leg
+  claim identical(@tried, old @tried + [attempt]) and @stretch == old @stretch
   claim if attempt.beats(old @best) {
     identical(@best, attempt) and @moments == old moments
   } else {
@@ -121,49 +126,55 @@ fn Search.record(edit self, attempt: Attempt, take moments: List<Counts>) {
 
 // Returns the best attempt's counts at the checked moments that lead up to a step's frame.
 pub fn Search.moments_before(self, step: Size) -> [Counts] {
-  @moments[(step - 1) * @leg.cuts + 1..step * @leg.cuts]
+  @moments[(step - 1) * @stretch.cuts + 1..step * @stretch.cuts]
 }
 
 // Tries the obvious alignments, and then nudges the best. It stops once none could do better.
 pub fn align(morph: Morph, index: Size, steps: Size, tries: Tries) -> Search {
   require steps > 0
   claim 1 <= result.tried.size <= tries
-  claim result.leg.index == index and result.leg.steps == steps
+  claim result.stretch.index == index and result.stretch.steps == steps
   claim result.has_best_attempt(morph)
 
   (from, to) = (morph.fields[index], morph.fields[index + 1])
   start = morph.counts(:solid(index), alignment.as_supplied)
   end = morph.counts(:solid(index + 1), alignment.as_supplied)
 
-  // If the solids' counts differ, the leg has to tear anyway, and only its frames are counted.
-  leg = Leg { index, steps, cuts: if start == end { timeline.cuts_to_check(steps) } else { 1 } }
+  // If the solids' counts differ, the stretch has to tear anyway, and only its frames are counted.
+  stretch = Stretch {
+    index,
+    steps,
+    cuts: if start == end { timeline.cuts_to_check(steps) } else { 1 },
+  }
 
   // At least half of the tries are left for nudging.
   obvious = guesses.first_guesses(from, to, morph.spacing, tries.ceil_div(2))
   size = to.bounds.size().max_abs_component()
 
-  between =
-    parallel.filled_by(leg.last() - 1, at => morph.counts(leg.stage(at + 1), obvious[0].alignment))
+  between = parallel.filled_by(
+    stretch.last() - 1,
+    at => morph.counts(stretch.stage(at + 1), obvious[0].alignment),
+  )
   moments = [start] + between + [end]
-  first = score(obvious[0], leg, moments.map(counts => some(counts)))
-  prove are_counts_along(moments, morph, leg, obvious[0].alignment)
+  first = score(obvious[0], stretch, moments.map(counts => some(counts)))
+  prove are_counts_along(moments, morph, stretch, obvious[0].alignment)
   prove every counts: List<Counts> {
-    if are_counts_along(counts, morph, leg, obvious[0].alignment) { counts == moments }
+    if are_counts_along(counts, morph, stretch, obvious[0].alignment) { counts == moments }
   }
 
-  prove first.is_fairly_scored(morph, leg)
-  var search = Search { leg, tried: [first], best: first, moments }, rng = random.new(1)
+  prove first.is_fairly_scored(morph, stretch)
+  var search = Search { stretch, tried: [first], best: first, moments }, rng = random.new(1)
   while search.tried.size < tries and search.best.changes > difference(start, end) {
-    invariant are_counts_along(search.moments, morph, leg, search.best.guess.alignment)
-    invariant every attempt in search.tried { attempt.is_fairly_scored(morph, leg) }
+    invariant are_counts_along(search.moments, morph, stretch, search.best.guess.alignment)
+    invariant every attempt in search.tried { attempt.is_fairly_scored(morph, stretch) }
 
     guess = obvious.get(search.tried.size) else search.best.guess.nudged(size, edit rng)
     (attempt, counts) = search.measure(morph, guess)
     search.record(attempt, counts)
   }
 
-  prove is_cut_as_needed(morph, search.leg)
-  prove search.best.is_fairly_scored(morph, leg)
+  prove is_cut_as_needed(morph, search.stretch)
+  prove search.best.is_fairly_scored(morph, stretch)
   prove changes_in(search.moments) == search.best.changes
   search
 }
@@ -171,33 +182,33 @@ pub fn align(morph: Morph, index: Size, steps: Size, tries: Tries) -> Search {
 // Returns a guess's score and its counts, or gives up once it can't beat the best attempt. Most
 // guesses tear about where the best one does, so the counting starts there and spreads out.
 fn Search.measure(self, morph: Morph, guess: Guess) -> (Attempt, List<Counts>) {
-  proved require are_counts_along(@moments, morph, @leg, @best.guess.alignment)
+  proved require are_counts_along(@moments, morph, @stretch, @best.guess.alignment)
   claim identical(result.0.guess, guess)
-  claim result.0.is_fairly_scored(morph, @leg)
+  claim result.0.is_fairly_scored(morph, @stretch)
   claim if result.0.is_partial {
     not result.0.beats(@best)
   } else {
-    are_counts_along(result.1, morph, @leg, guess.alignment)
+    are_counts_along(result.1, morph, @stretch, guess.alignment)
   }
 
-  last = @leg.last()
+  last = @stretch.last()
   inner = List.filled_by(last - 1, at => at + 1)
   tears = List.filled_by(last, at => at + 1).filter(at => @moments[at] != @moments[at - 1])
   var seen = List.filled_by(last + 1, at => if 0 < at < last { none } else { some(@moments[at]) })
   var reach = 2
   loop {
-    attempt = score(guess, @leg, seen)
+    attempt = score(guess, @stretch, seen)
     if not (attempt.is_partial and attempt.beats(@best)) { return (attempt, counted(seen)) }
 
     due = inner.filter(
       at => seen[at] is none and tears.any(tear => tear - reach <= at < tear + reach)
     )
-    found = parallel.map(due, at => morph.counts(@leg.stage(at), guess.alignment))
+    found = parallel.map(due, at => morph.counts(@stretch.stage(at), guess.alignment))
     for at, counts in found {
       invariant seen.size == last + 1 and seen[0] == @moments[0] and seen[last] == @moments[last]
       invariant every moment in 1..last {
         if seen[moment] is some(known) {
-          known == morph.counts(@leg.stage(moment), guess.alignment)
+          known == morph.counts(@stretch.stage(moment), guess.alignment)
         }
       }
 
@@ -209,7 +220,7 @@ fn Search.measure(self, morph: Morph, guess: Guess) -> (Attempt, List<Counts>) {
 }
 
 // `seen` has none for a moment that hasn't been counted. Counting it can only raise the score.
-fn score(guess: Guess, leg: Leg, seen: [Counts?]) -> Attempt {
+fn score(guess: Guess, stretch: Stretch, seen: [Counts?]) -> Attempt {
   proved require seen.size > 0 and seen[0] is not none
   claim identical(result.guess, guess) and result.is_partial == seen.has(none)
   claim every counts: List<Counts> {
@@ -230,9 +241,10 @@ fn score(guess: Guess, leg: Leg, seen: [Counts?]) -> Attempt {
     if is_part_of(seen, counts) { skipping_adds_no_changes(seen, counts) }
   }
 
-  frames = List.filled_by(leg.steps, step => seen[step * leg.cuts])
-  strays =
-    frames.count(counts => counts is not none and counts != seen[0] and counts != seen[leg.last()])
+  frames = List.filled_by(stretch.steps, step => seen[step * stretch.cuts])
+  strays = frames.count(
+    counts => counts is not none and counts != seen[0] and counts != seen[stretch.last()]
+  )
   Attempt { guess, changes: count_changes(counted(seen)), strays, is_partial: seen.has(none) }
 }
 
@@ -250,16 +262,22 @@ spec fn is_part_of(seen: [Counts?], counts: [Counts]) -> Bool {
   }
 }
 
-pub proof fn frames_are_moments(counts: [Counts], morph: Morph, leg: Leg, aligned: Alignment) {
-  require are_counts_along(counts, morph, leg, aligned)
-  claim every step in 1..leg.steps {
-    counts[step * leg.cuts] == morph.counts(:melting(leg.index, step, leg.steps), aligned)
+pub proof fn frames_are_moments(
+  counts: [Counts],
+  morph: Morph,
+  stretch: Stretch,
+  aligned: Alignment,
+) {
+  require are_counts_along(counts, morph, stretch, aligned)
+  claim every step in 1..stretch.steps {
+    counts[step * stretch.cuts]
+      == morph.counts(:melting(stretch.index, step, stretch.steps), aligned)
   }
 
   // Without this step the proof takes a long search.
-  prove every step in 1..leg.steps {
-    0 < step * leg.cuts < leg.steps * leg.cuts
-      and leg.stage(step * leg.cuts) == :melting(leg.index, step, leg.steps)
+  prove every step in 1..stretch.steps {
+    0 < step * stretch.cuts < stretch.steps * stretch.cuts
+      and stretch.stage(step * stretch.cuts) == :melting(stretch.index, step, stretch.steps)
   }
 }
 

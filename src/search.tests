@@ -46,7 +46,7 @@ test "of attempts that change equally, the briefer tear wins, and then the earli
   long = Attempt { guess, changes: 2, strays: 5 }
   brief = Attempt { ..long, strays: 1 }
   var search = Search {
-    leg: Leg { index: 0, steps: 8, cuts: 1 },
+    stretch: Stretch { index: 0, steps: 8, cuts: 1 },
     tried: [long],
     best: long,
     moments: [],
@@ -84,19 +84,19 @@ test "guesses are given up, but only those that would have lost" {
   ring = "add ring radius 1 tube {tube}"
   morph = morph_of(["{ring}; {ring} at 1 0 0 axis y", "{ring}; {ring} at 3 0 0 axis y"], 32)
   search = align(morph, 0, steps, 12)
-  expect search.leg.cuts == cuts and search.tried.count(attempt => attempt.is_partial) >= 4
+  expect search.stretch.cuts == cuts and search.tried.count(attempt => attempt.is_partial) >= 4
 
   var replayed = search.tried[0]
   for attempt in search.tried {
     moments = List.filled_by(search.moments.size, at => {
-      if 0 < at < search.leg.last() {
-        morph.counts(search.leg.stage(at), attempt.guess.alignment)
+      if 0 < at < search.stretch.last() {
+        morph.counts(search.stretch.stage(at), attempt.guess.alignment)
       } else {
         search.moments[at]
       }
     })
 
-    in_full = score(attempt.guess, search.leg, moments.map(counts => some(counts)))
+    in_full = score(attempt.guess, search.stretch, moments.map(counts => some(counts)))
     if in_full.beats(replayed) {
       replayed = in_full
       expect not attempt.is_partial

@@ -1,4 +1,5 @@
 // Shares the frames out among a scene's solids. A leg is the melt from one solid to the next.
+// It's made of stretches, each of which is one blend, and so far it has just one.
 
 pub type FrameCount = Int where 2 <= it <= 10_000
 
@@ -18,15 +19,15 @@ pub spec fn start(part: Int, parts: Int, steps: Int) -> Int {
   if parts <= 0 { 0 } else { part * (steps / parts) + min(part, steps % parts) }
 }
 
-// The moments at which a leg is counted, which are numbered from 0. Each step is cut into `cuts`
-// equal parts, so the frames are moments 0, `cuts`, 2 * `cuts` and so on.
-pub data Leg { index: Size, steps: Size where it > 0, cuts: Size where it > 0 }
+// The moments at which a stretch is counted, which are numbered from 0. Each step is cut into
+// `cuts` equal parts, so the frames are moments 0, `cuts`, 2 * `cuts` and so on.
+pub data Stretch { index: Size, steps: Size where it > 0, cuts: Size where it > 0 }
 
-// The moment of the solid that ends the leg.
-pub fn Leg.last(self) -> Size { @steps * @cuts }
+// The moment of the solid that ends the stretch.
+pub fn Stretch.last(self) -> Size { @steps * @cuts }
 
-// Returns what there is at a moment between the leg's two solids.
-pub fn Leg.stage(self, moment: Size) -> Stage {
+// Returns what there is at a moment between the stretch's two solids.
+pub fn Stretch.stage(self, moment: Size) -> Stage {
   // The moments are evenly spaced.
   claim result is :melting(leg, step, steps)
     and leg == @index
@@ -40,11 +41,11 @@ pub fn Leg.stage(self, moment: Size) -> Stage {
   }
 }
 
-// Returns how many parts to cut each step into, in a leg that's checked between its frames.
+// Returns how many parts to cut each step into, in a stretch that's checked between its frames.
 pub fn cuts_to_check(steps: Size) -> Size {
   require steps > 0
 
-  // They're the fewest, four at least, that give the leg 96 parts or more.
+  // They're the fewest, four at least, that give the stretch 96 parts or more.
   claim result >= 4 and steps * result >= 96
   claim result == 4 or steps * (result - 1) < 96
 
