@@ -7,6 +7,7 @@ import ./guesses { Guess }
 import ./morph { Morph }
 import ./report
 import ./samples { morph_of }
+import ./timeline { straight }
 import ./topology { Counts }
 
 // `moments` has a leg's counts from end to end, and every `cuts`th of them is a frame's.
@@ -20,7 +21,7 @@ fn plain_run(morph: Morph, leg: Size, steps: Size, guess: Guess) -> Run {
 
   var moments: List<Counts> = [start]
   for at in 1..steps * cuts {
-    moments.push(morph.counts(:melting(leg, at, steps * cuts), guess.alignment))
+    moments.push(morph.counts(:melting(straight(leg), at, steps * cuts), guess.alignment))
   }
 
   Run { guess, moments: moments + [end], cuts }

@@ -6,7 +6,7 @@ import ./doubts
 import ./film { Film, Frame }
 import ./geometry { Vec, vec }
 import ./samples
-import ./timeline { Stage }
+import ./timeline { Stage, straight }
 import ./topology { Counts }
 
 table Kind | pieces: Size | tunnels: Size | cavities: Size {
@@ -83,7 +83,12 @@ test "solids get their true counts, supplied or blended, and raise no doubt" {
     morph = samples.morph_of([parts[0], parts[1]], voxels)
 
     // The solid glides across the grid, so every frame is the same solid in a new place.
-    stages: List<Stage> = [:solid(0), :melting(0, 1, 3), :melting(0, 2, 3), :solid(1)]
+    stages: List<Stage> = [
+      :solid(0),
+      :melting(straight(0), 1, 3),
+      :melting(straight(0), 2, 3),
+      :solid(1),
+    ]
     alignment = Alignment { from, to }
     frames = stages.map(stage => Frame { stage, alignment, counts: morph.counts(stage, alignment) })
     for frame in frames { expect (parts[0], frame.counts) == (parts[0], truth) }

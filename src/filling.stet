@@ -13,7 +13,7 @@ const most_growth: F64 = 1.500001
 
 // Returns none if no carve can go.
 pub fn fill(field: Field, spacing: F64) -> Filled? {
-  counts = Shape.unblended(field.solid, field.bounds).counts(spacing)
+  counts = Shape.of(field).counts(spacing)
   limit = most_growth * longest_side(field.bounds)
 
   var kept = field.solid, bounds = field.bounds, left_out = List<Size>()

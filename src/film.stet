@@ -18,14 +18,14 @@ pub data Film { searches: List<Search>, frames: List<Frame> }
 // Whether the frames from `first` on are all of a stretch's steps, in order and aligned as in its
 // best attempt, with all the moments that the attempt was scored on.
 spec fn shows(frames: [Frame], first: Int, search: Search) -> Bool {
-  (index, steps, cuts) = (search.stretch.index, search.stretch.steps, search.stretch.cuts)
+  (ends, steps, cuts) = (search.stretch.ends, search.stretch.steps, search.stretch.cuts)
   0 <= first
     and first + steps < frames.size
     and search.moments.size == steps * cuts + 1
-    and frames[first].stage == :solid(index)
-    and frames[first + steps].stage == :solid(index + 1)
+    and frames[first].stage == ends.from.stage()
+    and frames[first + steps].stage == ends.to.stage()
     and every step in 1..steps {
-      frames[first + step].stage == :melting(index, step, steps)
+      frames[first + step].stage == :melting(ends, step, steps)
         and identical(frames[first + step].alignment, search.best.guess.alignment)
     }
     and every step in 0..=steps { frames[first + step].counts == search.moments[step * cuts] }
@@ -52,7 +52,7 @@ pub fn plan(morph: Morph, frame_count: FrameCount, tries: Tries) -> Film {
   // Each leg has its share of the steps, and is shown as in the attempt that its search kept.
   claim result.searches.size == morph.fields.size - 1
   claim every leg, found in result.searches {
-    found.stretch.index == leg
+    found.stretch.ends == timeline.straight(leg)
       and found.stretch.steps == timeline.share(leg, result.searches.size, frame_count - 1)
       and found.has_best_attempt(morph)
       and shows(result.frames, timeline.start(leg, result.searches.size, frame_count - 1), found)
@@ -60,7 +60,7 @@ pub fn plan(morph: Morph, frame_count: FrameCount, tries: Tries) -> Film {
 
   legs = morph.fields.size - 1
   searches = List.filled_by(legs, leg => {
-    search.align(morph, leg, timeline.share(leg, legs, frame_count - 1), tries)
+    search.align(morph, timeline.straight(leg), timeline.share(leg, legs, frame_count - 1), tries)
   })
 
   var frames: List<Frame> = [
@@ -79,7 +79,7 @@ fn frames_after_start(search: Search) -> List<Frame> {
       stage: if step < stretch.steps {
         stretch.stage(step * stretch.cuts)
       } else {
-        :solid(stretch.index + 1)
+        stretch.ends.to.stage()
       },
       alignment: if step < stretch.steps { search.best.guess.alignment } else { as_supplied },
       counts: search.moments[step * stretch.cuts],

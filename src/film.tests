@@ -1,11 +1,18 @@
 import ./samples { ball, doughnut, morph_of }
+import ./timeline { straight }
 import ./verdict
 
 test "the legs share the frames, and the earlier gets the one that's left over" {
   expect plan(morph_of([ball, ball]), 2, 1).frames.map(frame => frame.stage)
     == [:solid(0), :solid(1)]
-  expect plan(morph_of([ball, ball, ball]), 6, 1).frames.map(frame => frame.stage)
-    == [:solid(0), :melting(0, 1, 3), :melting(0, 2, 3), :solid(1), :melting(1, 1, 2), :solid(2)]
+  expect plan(morph_of([ball, ball, ball]), 6, 1).frames.map(frame => frame.stage) == [
+    :solid(0),
+    :melting(straight(0), 1, 3),
+    :melting(straight(0), 2, 3),
+    :solid(1),
+    :melting(straight(1), 1, 2),
+    :solid(2),
+  ]
 }
 
 test "each leg's frames change just as much as its best attempt did" {

@@ -7,6 +7,7 @@ import server/scenarios {
 import ./alignment
 import ./picture { Picture }
 import ./samples { ball, doughnut, scene_text }
+import ./timeline { straight }
 import ./topology { Counts }
 
 // Runs a test's commands on a machine that has a scene in the file "in".
@@ -294,7 +295,7 @@ fn printed_frames(stdout: Str) -> List<Frame> {
     [_, pieces, tunnels, cavities] =
       cells.first_items(4).filter_map(cell => cell.to_int()) else return none
     Frame {
-      stage: if cells.size > 4 { :solid(0) } else { :melting(0, 1, 2) },
+      stage: if cells.size > 4 { :solid(0) } else { :melting(straight(0), 1, 2) },
       alignment: alignment.as_supplied,
       counts: Counts { pieces, tunnels, cavities },
     }

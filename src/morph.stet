@@ -3,15 +3,21 @@ import parallel
 import shading { Rgb }
 import ./alignment { Alignment, Pose }
 import ./field { Field }
+import ./filling { Filled }
 import ./geometry { Bounds, Vec }
 import ./grid { Grid }
 import ./scene { Solids }
 import ./solids { Solid }
-import ./timeline { Stage }
+import ./timeline { Stage, Stop }
 import ./topology { Counts }
 
-// The scene's solids, all measured with one size of voxel.
-pub type Morph { pub readonly fields: List<Field>, pub readonly spacing: F64 }
+// The scene's solids, and each one's filled form if it has been given one. They're all measured
+// with one size of voxel.
+pub type Morph {
+  pub readonly fields: List<Field>,
+  pub readonly filled: List<Filled?>,
+  pub readonly spacing: F64,
+}
 
 pub data EmptySolid { name: Text }
 
@@ -34,7 +40,14 @@ pub fn Morph.new(solids: Solids, voxels: Int) -> Morph {
     Field.measure(solid, bounds[index], spacing) else fail EmptySolid { name: solid.name }
   })
 
-  Morph { fields, spacing }
+  Morph { fields, filled: List.filled(solids.size, none), spacing }
+}
+
+pub fn Morph.add_filled_forms(edit self) {
+  // The supplied solids and the voxel stay as they are.
+  claim identical(self, Morph { ..old self, filled: @filled })
+
+  @filled = parallel.map(@fields, field => filling.fill(field, @spacing))
 }
 
 // The shape in one frame. Its `distance` defines it, and it's counted and drawn by its `clearance`.
@@ -51,29 +64,44 @@ fn Posed.distance(self, point: Vec) -> F64 { @field.distance(@pose.undo(point)) 
 fn Posed.bounds(self) -> Bounds { @pose.move_bounds(@field.bounds) }
 fn Posed.thickness(self) -> F64 { @field.thickness * @pose.scale }
 
-// `alignment` is that of the stage's leg. It has no effect on a supplied solid.
-pub fn Morph.shape(self, stage: Stage, alignment: Alignment) -> Shape {
-  claim if stage is :solid(index) {
-    result is :unblended(solid, bounds)
-      and identical(solid, @fields[index].solid)
-      and identical(bounds, @fields[index].bounds)
+pub fn Morph.field(self, stop: Stop) -> read Field {
+  match stop {
+    :solid(index) => @fields[index]
+    :filled(index) => {
+      some(form) = @filled[index] else panic("only a filled form that exists is a stop")
+      form.field
+    }
   }
+}
 
-  claim if stage is :melting(leg, _, _) {
+// `alignment` is that of the stage's stretch. It has no effect on a stop.
+pub fn Morph.shape(self, stage: Stage, alignment: Alignment) -> Shape {
+  claim if stage is :solid(index) { result.is_just(@fields[index]) }
+  claim if stage is :filled(index) { @filled[index] is some(form) and result.is_just(form.field) }
+  claim if stage is :melting(ends, _, _) {
     result is :blended(blend)
-      and identical(blend.from.field, @fields[leg])
-      and identical(blend.to.field, @fields[leg + 1])
+      and identical(blend.from.field, @field(ends.from))
+      and identical(blend.to.field, @field(ends.to))
   }
 
   match stage {
-    :solid(index) => :unblended(@fields[index].solid, @fields[index].bounds)
-    :melting(leg, step, steps) => {
+    :solid(index) => Shape.of(@fields[index])
+    :filled(index) => Shape.of(@field(:filled(index)))
+    :melting(ends, step, steps) => {
       share = ease(F64(step) / F64(steps))
       (from_pose, to_pose) = alignment.poses(share)
-      from = Posed { field: @fields[leg], pose: from_pose }
-      :blended(Blend { from, to: Posed { field: @fields[leg + 1], pose: to_pose }, share })
+      from = Posed { field: @field(ends.from), pose: from_pose }
+      :blended(Blend { from, to: Posed { field: @field(ends.to), pose: to_pose }, share })
     }
   }
+}
+
+pub fn Shape.of(field: Field) -> Shape { :unblended(field.solid, field.bounds) }
+
+spec fn Shape.is_just(self, field: Field) -> Bool {
+  self is :unblended(solid, bounds)
+    and identical(solid, field.solid)
+    and identical(bounds, field.bounds)
 }
 
 // Thin walls come and go near the ends of a blend, so it moves slowly there.

@@ -3,10 +3,11 @@ import ./alignment { as_supplied }
 import ./geometry { vec }
 import ./random_morphs
 import ./samples { ball, cup, doughnut, morph_of, stages_of }
+import ./timeline { Ends, straight }
 
 test "halfway between two balls is a ball of the middle size" {
   morph = morph_of([ball, "add ball radius 2"])
-  shape = morph.shape(:melting(0, 1, 2), as_supplied)
+  shape = morph.shape(:melting(straight(0), 1, 2), as_supplied)
   expect shape.distance(vec(0, 1.49, 0)) < 0 and shape.distance(vec(0, 1.51, 0)) > 0
 }
 
@@ -31,7 +32,7 @@ test "a doughnut loses its hole as it melts into one that lies flat, unless it t
 test "no blend reaches past its bounds" {
   morph = morph_of([each(doughnut, "add ball radius 0.4 at 1.5 0 1"), cup], 12)
   twisted = Alignment { to: vec(0.5, 0, 0.3), turn: vec(1, 0.5, 0), growth: 0.6 }
-  shape = morph.shape(:melting(0, each(1..6), 6), each(as_supplied, twisted))
+  shape = morph.shape(:melting(straight(0), each(1..6), 6), each(as_supplied, twisted))
   wide = Grid.covering(geometry.box_around(geometry.origin, vec(3, 3, 3)), morph.spacing)
   for at in 0..wide.size() {
     point = wide.point_at(at)
@@ -42,7 +43,7 @@ test "no blend reaches past its bounds" {
 test "a blend that's counted is the very shape that's drawn" {
   morph = morph_of([each(doughnut, "{ball}; carve ball radius 0.95 at 0 0 0.1"), cup], 12)
   twisted = Alignment { to: vec(0.5, 0, 0.3), turn: vec(1, 0.5, 0), growth: 0.6 }
-  shape = morph.shape(:melting(0, each(1..6), 6), each(as_supplied, twisted))
+  shape = morph.shape(:melting(straight(0), each(1..6), 6), each(as_supplied, twisted))
   fine = Grid.covering(shape.bounds(), morph.spacing / 2)
   for at in 0..fine.size() {
     point = fine.point_at(at)
@@ -100,7 +101,7 @@ test "a random morph's clearance is negative just where its distance is" {
 test "a blend's bounds allow for the depth of a solid that has been scaled up" {
   // Along the line through two balls, the bounds have the least to spare.
   morph = morph_of([ball, "{ball} at {each(1.5, 2.5, 4.0)} 0 0"], 32)
-  shape = morph.shape(:melting(0, each(1..8), 8), Alignment { growth: each(0.5, 2.0) })
+  shape = morph.shape(:melting(straight(0), each(1..8), 8), Alignment { growth: each(0.5, 2.0) })
   for at in -400..1000 {
     point = vec(F64(at) / 100, 0, 0)
     if shape.distance(point) < 0 { expect shape.bounds().contains_point(point) }
@@ -119,4 +120,24 @@ test "a voxel is the largest solid's longest side divided by the grid" {
   var parts: List<Str> = [ball, doughnut]
   parts.insert(each(0..3), rod)
   expect morph_of(parts, 12).spacing.is_near(0.5, 1e-9)
+}
+
+test "a filled form can be shown and blended, and leaves the size of a voxel alone" {
+  // The rod is 2 long once it's cut, and 2.8 when it's filled.
+  rod =
+    "color ff0000; add cylinder radius 0.5 height 2.8; carve cylinder radius 1 height 2 at 0 0 1.6"
+  var morph = morph_of([ball, rod])
+  spacing = morph.spacing
+  expect morph.filled.all(form => form is none)
+
+  morph.add_filled_forms()
+  expect morph.filled.map(form => form is none) == [true, false] and morph.spacing == spacing
+
+  growing = Ends { from: :solid(1), to: :filled(1) }
+  stages: List<Stage> = [:solid(1), :melting(growing, 1, 2), :filled(1)]
+  for at, top in [0.6, 1.0, 1.4] {
+    shape = morph.shape(stages[at], as_supplied)
+    expect shape.distance(vec(0, 0, top - 0.1)) < 0 and shape.distance(vec(0, 0, top + 0.1)) > 0
+    expect shape.color() == shading.srgb(0xff0000)
+  }
 }

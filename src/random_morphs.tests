@@ -9,7 +9,7 @@ import ./film { Frame }
 import ./geometry { Vec, origin, up, vec }
 import ./morph { Morph, Shape }
 import ./solids { Form, Part, Solid }
-import ./timeline { Stage }
+import ./timeline { Stage, straight }
 
 // There's a frame for each of two solids, and two blends between them.
 pub data Trial { morph: Morph, frames: List<Frame> }
@@ -91,8 +91,8 @@ pub fn trial(seed: Int) -> Trial {
   morph = Morph([first, last], 14) catch _ { panic("each solid has a thick part") }
   stages: List<Stage> = [
     :solid(0),
-    :melting(0, 1 + rng.below(8), 16),
-    :melting(0, 8 + rng.below(8), 16),
+    :melting(straight(0), 1 + rng.below(8), 16),
+    :melting(straight(0), 8 + rng.below(8), 16),
     :solid(1),
   ]
   frames = stages.map(stage => Frame { stage, alignment, counts: morph.counts(stage, alignment) })
@@ -117,7 +117,7 @@ pub fn point_on(part: Part, edit rng: Rng) -> Vec {
 // surface of each part of either solid, and on the way from there to the solid's thick part.
 pub fn Trial.points_in(self, frame: Frame) -> List<Vec> {
   time = match frame.stage {
-    :solid(index) => F64(index)
+    :solid(index) | :filled(index) => F64(index)
     :melting(_, step, steps) => F64(step) / F64(steps)
   }
 

@@ -4,6 +4,7 @@ import ./film
 import ./morph { Morph }
 import ./random_morphs
 import ./samples { ball, cup, doughnut, morph_of }
+import ./timeline { straight }
 
 const side: Side = 64
 
@@ -66,7 +67,7 @@ test "no frame touches the edge of its picture, from any side" {
 
 test "a shape that has vanished leaves only the backdrop" {
   morph = morph_of([ball, "add ball radius 1 at 9 0 0"])
-  shape = morph.shape(:melting(0, 1, 2), alignment.as_supplied)
+  shape = morph.shape(:melting(straight(0), 1, 2), alignment.as_supplied)
   expect draw(shape, level_camera(morph), side).pixels.all(is_backdrop)
 }
 

@@ -1,4 +1,5 @@
 import ./alignment
+import ./timeline { straight }
 
 // With so few counts to choose from, neighboring frames often agree and often don't.
 type Few = Int where 0 <= it <= 2
@@ -15,7 +16,7 @@ fn report_on(rows: [Row], doubts: [Doubt] = []) -> Text {
       } else if at == rows.size - 1 {
         :solid(1)
       } else {
-        :melting(0, at, rows.size - 1)
+        :melting(straight(0), at, rows.size - 1)
       },
       alignment: alignment.as_supplied,
       counts: Counts { pieces, tunnels, cavities },

@@ -2,7 +2,7 @@
 import ./morph { Morph }
 import ./scene
 import ./solids { Solid }
-import ./timeline { Stage }
+import ./timeline { Stage, straight }
 
 pub const doughnut = "add ring radius 1 tube 0.45 axis y"
 pub const cup = "add cylinder radius 1 height 2; carve cylinder at 0 0 0.2 radius 0.7 height 1.6"
@@ -27,6 +27,6 @@ pub fn morph_of(parts: [Str], voxels: Int = 16) -> Morph {
 
 // Returns what each frame shows, in a morph of two solids.
 pub fn stages_of(frames: Size) -> List<Stage> {
-  between: List<Stage> = List.filled_by(frames - 2, at => :melting(0, at + 1, frames - 1))
+  between: List<Stage> = List.filled_by(frames - 2, at => :melting(straight(0), at + 1, frames - 1))
   [Stage.solid(0)] + between + [Stage.solid(1)]
 }

@@ -4,7 +4,7 @@ import random
 import ./alignment { Alignment }
 import ./guesses { Guess }
 import ./morph { Morph }
-import ./timeline { Stretch }
+import ./timeline { Ends, Stretch }
 import ./topology { Counts }
 
 pub type Tries = Int where it >= 1
@@ -35,11 +35,11 @@ spec fn changes_between(was: Counts, now: Counts) -> Int {
 
 spec fn come_or_go(was: Int, now: Int) -> Int { max(was, now) - min(was, now) }
 
-// Whether a stretch is checked between its frames, if its two solids have the same counts, and
+// Whether a stretch is checked between its frames, if its two ends have the same counts, and
 // otherwise only at them.
 spec fn is_cut_as_needed(morph: Morph, stretch: Stretch) -> Bool {
-  start = morph.counts(:solid(stretch.index), alignment.as_supplied)
-  end = morph.counts(:solid(stretch.index + 1), alignment.as_supplied)
+  start = morph.counts(stretch.ends.from.stage(), alignment.as_supplied)
+  end = morph.counts(stretch.ends.to.stage(), alignment.as_supplied)
   stretch.cuts == if start == end { timeline.cuts_to_check(stretch.steps) } else { 1 }
 }
 
@@ -51,8 +51,8 @@ pub spec fn are_counts_along(
   aligned: Alignment,
 ) -> Bool {
   counts.size == stretch.steps * stretch.cuts + 1
-    and counts[0] == morph.counts(:solid(stretch.index), alignment.as_supplied)
-    and counts[counts.size - 1] == morph.counts(:solid(stretch.index + 1), alignment.as_supplied)
+    and counts[0] == morph.counts(stretch.ends.from.stage(), alignment.as_supplied)
+    and counts[counts.size - 1] == morph.counts(stretch.ends.to.stage(), alignment.as_supplied)
     and every at in 1..counts.size - 1 { counts[at] == morph.counts(stretch.stage(at), aligned) }
 }
 
@@ -130,19 +130,19 @@ pub fn Search.moments_before(self, step: Size) -> [Counts] {
 }
 
 // Tries the obvious alignments, and then nudges the best. It stops once none could do better.
-pub fn align(morph: Morph, index: Size, steps: Size, tries: Tries) -> Search {
+pub fn align(morph: Morph, ends: Ends, steps: Size, tries: Tries) -> Search {
   require steps > 0
   claim 1 <= result.tried.size <= tries
-  claim result.stretch.index == index and result.stretch.steps == steps
+  claim result.stretch.ends == ends and result.stretch.steps == steps
   claim result.has_best_attempt(morph)
 
-  (from, to) = (morph.fields[index], morph.fields[index + 1])
-  start = morph.counts(:solid(index), alignment.as_supplied)
-  end = morph.counts(:solid(index + 1), alignment.as_supplied)
+  (from, to) = (morph.field(ends.from), morph.field(ends.to))
+  start = morph.counts(ends.from.stage(), alignment.as_supplied)
+  end = morph.counts(ends.to.stage(), alignment.as_supplied)
 
-  // If the solids' counts differ, the stretch has to tear anyway, and only its frames are counted.
+  // If the ends' counts differ, the stretch has to tear anyway, and only its frames are counted.
   stretch = Stretch {
-    index,
+    ends,
     steps,
     cuts: if start == end { timeline.cuts_to_check(steps) } else { 1 },
   }
@@ -271,13 +271,13 @@ pub proof fn frames_are_moments(
   require are_counts_along(counts, morph, stretch, aligned)
   claim every step in 1..stretch.steps {
     counts[step * stretch.cuts]
-      == morph.counts(:melting(stretch.index, step, stretch.steps), aligned)
+      == morph.counts(:melting(stretch.ends, step, stretch.steps), aligned)
   }
 
   // Without this step the proof takes a long search.
   prove every step in 1..stretch.steps {
     0 < step * stretch.cuts < stretch.steps * stretch.cuts
-      and stretch.stage(step * stretch.cuts) == :melting(stretch.index, step, stretch.steps)
+      and stretch.stage(step * stretch.cuts) == :melting(stretch.ends, step, stretch.steps)
   }
 }
 

@@ -3,8 +3,26 @@
 
 pub type FrameCount = Int where 2 <= it <= 10_000
 
-// What a frame shows: a solid as it was supplied, or a point partway from solid `leg` to the next.
-pub type Stage = solid(index: Size) | melting(leg: Size, step: Size, steps: Size)
+// A shape that a stretch can start or end on: a solid as it was supplied, or its filled form.
+pub type Stop = solid(index: Size) | filled(index: Size)
+
+pub data Ends { from: Stop, to: Stop }
+
+// Returns the ends of a stretch that's the whole of its leg.
+pub fn straight(leg: Size) -> Ends { Ends { from: :solid(leg), to: :solid(leg + 1) } }
+
+// What a frame shows: a stop, or a point partway from one to another.
+pub type Stage =
+  | solid(index: Size)
+  | filled(index: Size)
+  | melting(ends: Ends, step: Size, steps: Size)
+
+pub fn Stop.stage(self) -> Stage {
+  match self {
+    :solid(index) => :solid(index)
+    :filled(index) => :filled(index)
+  }
+}
 
 // Returns how many steps one of several parts takes. The earlier parts get any that are left over.
 pub fn share(part: Size, parts: Size, steps: Size) -> Size {
@@ -21,23 +39,23 @@ pub spec fn start(part: Int, parts: Int, steps: Int) -> Int {
 
 // The moments at which a stretch is counted, which are numbered from 0. Each step is cut into
 // `cuts` equal parts, so the frames are moments 0, `cuts`, 2 * `cuts` and so on.
-pub data Stretch { index: Size, steps: Size where it > 0, cuts: Size where it > 0 }
+pub data Stretch { ends: Ends, steps: Size where it > 0, cuts: Size where it > 0 }
 
-// The moment of the solid that ends the stretch.
+// The moment of the shape that ends the stretch.
 pub fn Stretch.last(self) -> Size { @steps * @cuts }
 
-// Returns what there is at a moment between the stretch's two solids.
+// Returns what there is at a moment between the stretch's two ends.
 pub fn Stretch.stage(self, moment: Size) -> Stage {
   // The moments are evenly spaced.
-  claim result is :melting(leg, step, steps)
-    and leg == @index
+  claim result is :melting(ends, step, steps)
+    and ends == @ends
     and steps > 0
     and step * (@steps * @cuts) == moment * steps
 
   if moment % @cuts == 0 {
-    :melting(@index, moment / @cuts, @steps)
+    :melting(@ends, moment / @cuts, @steps)
   } else {
-    :melting(@index, moment, @last())
+    :melting(@ends, moment, @last())
   }
 }
 
