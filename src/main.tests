@@ -376,6 +376,7 @@ test "a washer's hole counts, whatever was carved away to make it" with scenario
 }
 
 test "two runs into one folder leave one run's frames, and not some of each" with scenarios {
+  set_time_limit(120s)
   with_scene(scene_text([ball, ball]), () => {
     write_file("other", scene_text([doughnut, doughnut]))
     check_concurrent("in out {quickly} --frames 3", "other out {quickly} --frames 2")
