@@ -49,6 +49,25 @@ pub fn Grid.counts(self, clearance: fn(Vec) -> F64) -> Counts {
   Voxels(@width, @depth, @height, (x, y, z) => fills[x + y * row + z * layer]).counts()
 }
 
+// A row of solid voxels along x. `start` is the first one's center.
+pub data Run { start: Vec, length: Size }
+
+// Lists that shape's solid voxels, in a way that's the same for any window that holds it.
+pub fn Grid.solid_runs(self, clearance: fn(Vec) -> F64) -> List<Run> {
+  fills = @fills(clearance)
+  var runs = List<Run>()
+  for at, fill in fills {
+    if fill is not :solid { continue }
+    if at % @width > 0 and fills[at - 1] is :solid {
+      runs[runs.size - 1].length += 1
+    } else {
+      runs.push(Run { start: @point_at(at), length: 1 })
+    }
+  }
+
+  runs
+}
+
 // Wherever the shape meets the line between two neighbors' centers, the voxel that's nearer to it
 // is solid, and the other is at least coat. So a thin wall can't slip between two voxels.
 fn Grid.fills(self, clearance: fn(Vec) -> F64) -> List<Fill> {

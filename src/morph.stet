@@ -5,10 +5,10 @@ import ./alignment { Alignment, Pose }
 import ./field { Field }
 import ./filling { Filled }
 import ./geometry { Bounds, Vec }
-import ./grid { Grid }
+import ./grid { Grid, Run }
 import ./scene { Solids }
 import ./solids { Solid }
-import ./timeline { Stage, Stop }
+import ./timeline { Ends, Stage, Stop }
 import ./topology { Counts }
 
 // The scene's solids, and each one's filled form if it has been given one. They're all measured
@@ -178,4 +178,12 @@ pub fn Shape.counts(self, spacing: F64) -> Counts {
 
 pub fn Morph.counts(self, stage: Stage, alignment: Alignment) -> Counts {
   @shape(stage, alignment).counts(@spacing)
+}
+
+// Whether a stretch would start and end on the very same voxels.
+pub fn Morph.has_same_voxels(self, ends: Ends) -> Bool { @voxels(ends.from) == @voxels(ends.to) }
+
+fn Morph.voxels(self, stop: Stop) -> List<Run> {
+  shape = Shape.of(@field(stop))
+  Grid.covering(shape.bounds(), @spacing).solid_runs(point => shape.clearance(point))
 }

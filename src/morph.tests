@@ -3,7 +3,7 @@ import ./alignment { as_supplied }
 import ./geometry { vec }
 import ./random_morphs
 import ./samples { ball, cup, doughnut, morph_of, stages_of }
-import ./timeline { Ends, straight }
+import ./timeline { straight }
 
 test "halfway between two balls is a ball of the middle size" {
   morph = morph_of([ball, "add ball radius 2"])
@@ -140,4 +140,21 @@ test "a filled form can be shown and blended, and leaves the size of a voxel alo
     expect shape.distance(vec(0, 0, top - 0.1)) < 0 and shape.distance(vec(0, 0, top + 0.1)) > 0
     expect shape.color() == shading.srgb(0xff0000)
   }
+}
+
+test "two shapes have the same voxels just when the same ones are solid, whatever their bounds" {
+  (other, is_same) = each(
+    ("color 000000; {ball}", true),
+    ("{ball}; add ball radius 0.5; carve ball radius 1 at 9 0 0", true),
+    ("{ball}; add ball radius 0.001 at -2 -3 -1", true),
+    ("{ball}; carve ball radius 0.1", false),
+    ("{ball}; add cylinder radius 0.5 height 0.02 at 0 0 1.5", false),
+    ("{ball} at 0.125 0 0", false),
+    ("{ball} at 900000 900000 900000", false),
+  )
+
+  // The large ball makes a voxel 0.125 wide. The sheet has no voxel's center in it.
+  morph = morph_of([ball, other, "add ball radius 4"], 64)
+  expect morph.has_same_voxels(straight(0)) == is_same
+  expect morph.has_same_voxels(Ends { from: :solid(1), to: :solid(0) }) == is_same
 }
