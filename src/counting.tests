@@ -92,6 +92,6 @@ test "solids get their true counts, supplied or blended, and raise no doubt" {
     alignment = Alignment { from, to }
     frames = stages.map(stage => Frame { stage, alignment, counts: morph.counts(stage, alignment) })
     for frame in frames { expect (parts[0], frame.counts) == (parts[0], truth) }
-    expect doubts.find(morph, Film { searches: [], frames }).is_empty()
+    expect doubts.find(morph, Film { legs: [], frames }).is_empty()
   }
 }

@@ -1,6 +1,7 @@
 // The frames of a morph's best attempt.
 import ./alignment { Alignment, as_supplied }
 import ./morph { Morph }
+import ./routes { Leg, Route }
 import ./search { Search, Tries }
 import ./timeline { FrameCount, Stage }
 import ./topology { Counts }
@@ -12,8 +13,7 @@ pub data Frame {
   between: List<Counts> = [],  // the counts at each checked moment since the frame before
 }
 
-// There's a search for each leg.
-pub data Film { searches: List<Search>, frames: List<Frame> }
+pub data Film { legs: List<Leg>, frames: List<Frame> }
 
 // Whether the frames from `first` on are all of a stretch's steps, in order and aligned as in its
 // best attempt, with all the moments that the attempt was scored on.
@@ -34,6 +34,12 @@ spec fn shows(frames: [Frame], first: Int, search: Search) -> Bool {
     }
 }
 
+spec fn shows_route(frames: [Frame], first: Int, route: Route, steps: Int) -> Bool {
+  every at, found in route.searches {
+    shows(frames, first + timeline.start(at, route.searches.size, steps), found)
+  }
+}
+
 // Every leg starts and ends on a supplied solid, so the best of each makes the best of the whole.
 pub fn plan(morph: Morph, frame_count: FrameCount, tries: Tries) -> Film {
   require 2 <= morph.fields.size <= frame_count
@@ -49,25 +55,30 @@ pub fn plan(morph: Morph, frame_count: FrameCount, tries: Tries) -> Film {
     frame.counts == morph.shape(frame.stage, frame.alignment).counts(morph.spacing)
   }
 
-  // Each leg has its share of the steps, and is shown as in the attempt that its search kept.
-  claim result.searches.size == morph.fields.size - 1
-  claim every leg, found in result.searches {
-    found.stretch.ends == timeline.straight(leg)
-      and found.stretch.steps == timeline.share(leg, result.searches.size, frame_count - 1)
-      and found.has_best_attempt(morph)
-      and shows(result.frames, timeline.start(leg, result.searches.size, frame_count - 1), found)
+  // Each leg has its share of the steps, and is shown by the route that was kept for it.
+  claim result.legs.size == morph.fields.size - 1
+  claim every index, leg in result.legs {
+    steps = timeline.share(index, result.legs.size, frame_count - 1)
+    leg.has_best_route(morph, index, steps)
+      and shows_route(
+        result.frames,
+        timeline.start(index, result.legs.size, frame_count - 1),
+        leg.kept,
+        steps,
+      )
   }
 
-  legs = morph.fields.size - 1
-  searches = List.filled_by(legs, leg => {
-    search.align(morph, timeline.straight(leg), timeline.share(leg, legs, frame_count - 1), tries)
+  legs = List.filled_by(morph.fields.size - 1, leg => {
+    routes.choose(morph, leg, timeline.share(leg, morph.fields.size - 1, frame_count - 1), tries)
   })
 
-  var frames: List<Frame> = [
-    Frame { stage: :solid(0), alignment: as_supplied, counts: searches[0].moments[0] },
-  ]
-  for found in searches { frames.append(frames_after_start(found)) }
-  Film { searches, frames }
+  counts = legs[0].kept.searches[0].moments[0]
+  var frames: List<Frame> = [Frame { stage: :solid(0), alignment: as_supplied, counts }]
+  for leg in legs {
+    for found in leg.kept.searches { frames.append(frames_after_start(found)) }
+  }
+
+  Film { legs, frames }
 }
 
 // Returns a frame for each step of a search's best attempt.

@@ -1,5 +1,5 @@
-import ./samples { ball, doughnut, morph_of }
-import ./timeline { straight }
+import ./samples { ball, doughnut, morph_of, mug }
+import ./timeline { Ends, straight }
 import ./verdict
 
 test "the legs share the frames, and the earlier gets the one that's left over" {
@@ -18,8 +18,8 @@ test "the legs share the frames, and the earlier gets the one that's left over" 
 test "each leg's frames change just as much as its best attempt did" {
   morph = morph_of([doughnut, "add ring at 1 0 1 radius 0.7 tube 0.3", ball])
   film = plan(morph, 14, 10)
-  expect film.searches.map(search => search.best.changes) == [0, 1]
-  expect film.searches[0].tried[0].changes > 0
+  expect film.legs.map(leg => leg.kept.changes()) == [0, 1]
+  expect film.legs[0].kept.searches[0].tried[0].changes > 0
 
   tunnels = film.frames.map(frame => frame.counts.tunnels)
   expect tunnels[..8].all(count => count == 1)
@@ -43,4 +43,17 @@ test "a leg whose solids agree is cut into the fewest parts that make 96, and an
   film = plan(morph_of([doughnut, ball, ball], 12), 2 * steps + 1, 1)
   expect film.frames.map(frame => frame.between.size)
     == List.filled(steps + 1, 0) + List.filled(steps, cuts - 1)
+}
+
+test "a filled form has a frame on each route that it's on, and the solids keep theirs" {
+  var morph = morph_of(["add ball radius 1.4", mug, "add ball radius 1.3"], 24)
+  morph.add_filled_forms()
+  expect plan(morph, 6, 1).frames.map(frame => frame.stage) == [
+    :solid(0),
+    :melting(Ends { from: :solid(0), to: :filled(1) }, 1, 2),
+    :filled(1),
+    :solid(1),
+    :filled(1),
+    :solid(2),
+  ]
 }

@@ -2,6 +2,7 @@
 import ./doubts { Doubt }
 import ./film { Film, Frame }
 import ./search { Search }
+import ./timeline { Stop }
 import ./topology { Counts }
 import ./verdict
 
@@ -9,17 +10,29 @@ import ./verdict
 pub fn text(names: [Text], film: Film, doubts: [Doubt]) -> Text {
   claim result.contains(verdict_text(film.frames))
   claim result.contains(table_text(names, film.frames))
-  claim every search in film.searches { result.contains(search_text(search)) }
+  claim every leg in film.legs {
+    every search in leg.kept.searches { result.contains(search_text(search)) }
+  }
 
   var legs = ""
-  for leg, search in film.searches {
-    invariant every done in film.searches[..leg] { legs.contains(search_text(done)) }
-
-    legs.add("{names[leg]} into {names[leg + 1]}: {search_text(search)}\n")
+  for leg in film.legs {
+    for search in leg.kept.searches { legs.add(stretch_text(names, search)) }
   }
 
   notes = doubts.map(doubt => "Note: {doubt_text(names, doubt)}\n").join("")
   "{legs}\n{table_text(names, film.frames)}\n{verdict_text(film.frames)}{notes}"
+}
+
+fn stretch_text(names: [Text], search: Search) -> Text {
+  ends = search.stretch.ends
+  "{stop_name(names, ends.from)} into {stop_name(names, ends.to)}: {search_text(search)}\n"
+}
+
+fn stop_name(names: [Text], stop: Stop) -> Text {
+  match stop {
+    :solid(index) => names[index]
+    :filled(index) => "filled {names[index]}"
+  }
 }
 
 fn doubt_text(names: [Text], doubt: Doubt) -> Text {

@@ -18,7 +18,7 @@ fn Attempt.beats(self, other: Attempt) -> Bool {
   (@changes, @strays) < (other.changes, other.strays)
 }
 
-fn difference(a: Counts, b: Counts) -> Int {
+pub fn difference(a: Counts, b: Counts) -> Int {
   (a.pieces - b.pieces).abs() + (a.tunnels - b.tunnels).abs() + (a.cavities - b.cavities).abs()
 }
 

@@ -1,5 +1,6 @@
 // Shares the frames out among a scene's solids. A leg is the melt from one solid to the next.
-// It's made of stretches, each of which is one blend, and so far it has just one.
+// It's made of stretches, each of which is one blend, and it has several if it goes by way of a
+// filled form.
 
 pub type FrameCount = Int where 2 <= it <= 10_000
 

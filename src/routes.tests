@@ -1,0 +1,52 @@
+import ./samples { ball, doughnut, morph_of, mug }
+
+// It has a cavity for a moment, on its way to or from the ball that it's carved from.
+const vase = "{ball}; carve ball radius 0.6; carve cylinder at 0 0 1 radius 0.45 height 2"
+
+const urn =
+  "add ball radius 1.1; carve ball radius 0.7; carve cylinder at 0 0 1 radius 0.5 height 2"
+
+fn chosen(from: Str, to: Str, steps: Size) -> Leg {
+  var morph = morph_of([from, to], 24)
+  morph.add_filled_forms()
+  choose(morph, 0, steps, 1)
+}
+
+// Returns the filled forms that each route went by way of.
+fn Leg.halfway_stops(self) -> List<List<Stop>> {
+  @tried.map(route => copy route.stops[1..route.stops.size - 1])
+}
+
+test "the routes are tried in order, and the one with the fewest changes is kept" {
+  leg = chosen(vase, urn, 3)
+  expect leg.halfway_stops() == [[:filled(0), :filled(1)], [:filled(1)], [:filled(0)], []]
+  expect leg.kept.stops == [:solid(0), :solid(1)] and leg.kept.changes() == 0
+}
+
+test "the earlier route wins a tie" {
+  leg = chosen("add ball radius 1.2", vase, 3)
+  expect leg.halfway_stops() == [[:filled(1)], []]
+  expect leg.tried.map(route => route.changes()) == [2, 2] and leg.kept.stops.size == 3
+}
+
+test "a route that has just the changes that are forced is the last to be tried" {
+  leg = chosen(mug, "add ball radius 1.4", 4)
+  expect leg.halfway_stops() == [[:filled(0)]] and leg.kept.changes() == 1
+}
+
+test "a route is skipped if it has more stretches than the leg has steps" {
+  expect chosen(vase, urn, 2).halfway_stops() == [[:filled(1)], [:filled(0)], []]
+  expect chosen(vase, urn, 1).halfway_stops() == [[]]
+}
+
+test "a route is skipped if two shapes in a row have the same voxels, unless it's straight" {
+  expect chosen(ball, vase, 3).halfway_stops() == [[]]
+  expect chosen(vase, ball, 3).halfway_stops() == [[]]
+  expect chosen(vase, vase, 3).halfway_stops() == [[:filled(1)], [:filled(0)], []]
+  expect chosen(doughnut, doughnut, 3).halfway_stops() == [[]]
+}
+
+test "the stretches share the steps, and the earlier get any left over" {
+  (steps, shares) = each((3, [1, 1, 1]), (7, [3, 2, 2]), (8, [3, 3, 2]))
+  expect chosen(vase, urn, steps).tried[0].searches.map(found => found.stretch.steps) == shares
+}
