@@ -129,7 +129,7 @@ test "a random morph is searched and judged by every frame and checked moment" {
 
   morph = morph_of(solids.map(parts => parts[..]), 10)
   (frames, tries) = (solids.size + [0, 1, 4, 9, 22, 38][rng.below(6)], 1 + rng.below(6))
-  lines = report.text(["s0", "s1", "s2"], film.plan(morph, frames, tries), []).lines()
+  lines = report.text(["s0", "s1", "s2"], morph.filled, film.plan(morph, frames, tries), []).lines()
 
   (searches, offending) = plain_lines(morph, frames, tries)
   expect lines.filter(line => line.starts_with("  frame ")).join("\n") == offending.join("\n")

@@ -1,3 +1,4 @@
+import ./alignment
 import ./timeline
 import ./samples { ball, doughnut, morph_of }
 
@@ -14,4 +15,17 @@ test "a hole that the grid misses is noticed" {
   pierced = "{ball}; carve cylinder radius 0.15 height 3"
   expect doubts_about([ball, pierced], 2)
     == [Doubt { solid: 1, finer: Counts { pieces: 1, tunnels: 1, cavities: 0 } }]
+}
+
+test "a filled form raises no doubt, even if the grid misses a hole in it" {
+  // The grid is too coarse for the small ring's hole, which no filling takes away.
+  dented =
+    "{ball}; add ring radius 0.25 tube 0.1 at 0 0 1.25 axis y; carve ball radius 0.5 at 1 0 0"
+  var morph = morph_of([dented, "add ball radius 1.2"], 16)
+  morph.add_filled_forms()
+  best = film.plan(morph, 3, 1)
+  expect best.frames[1].stage == :filled(0)
+  expect morph.shape(:filled(0), alignment.as_supplied).counts(morph.spacing / 2).tunnels == 1
+  expect find(morph, best)
+    == [Doubt { solid: 0, finer: Counts { pieces: 1, tunnels: 1, cavities: 0 } }]
 }

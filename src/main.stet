@@ -28,8 +28,9 @@ data Options {
   scene: cli.File,
   folder: cli.File,
   frames: timeline.FrameCount = 48,  // how many frames to make
+  halfway: Bool,                     // try going by way of the solids with their carves filled in
   grid: GridSize = 64,               // voxels along the largest solid's longest side
-  tries: search.Tries = 100,         // the most alignments to try from each solid to the next
+  tries: search.Tries = 100,         // the most alignments to try from each shape to the next
   size: picture.Side = 512,          // each picture's width and height, in pixels
   turn: camera.Turn = 15,            // how far the camera is around to the right
   tilt: camera.Tilt = 28,            // how far the camera looks down
@@ -41,6 +42,7 @@ Options is cli.Cli {
   scene as "SCENE",
   folder as "FOLDER",
   frames as "--frames N",
+  halfway as "--halfway",
   grid as "--grid N",
   tries as "--tries N",
   size as "--size N",
@@ -64,11 +66,14 @@ fn measure(solids: scene.Solids, options: Options) -> Morph {
     fail Failure.bad_scene("each solid needs a frame, so --frames must be at least {solids.size}")
   }
 
-  Morph(solids, options.grid) catch empty {
+  var morph = Morph(solids, options.grid) catch empty {
     fail Failure.bad_scene(
       "{empty.name} has no voxels: nothing of it is left, or it needs a larger --grid"
     )
   }
+
+  if options.halfway { morph.add_filled_forms() }
+  morph
 }
 
 // Whether this file shows a frame's own shape and caption, through the whole morph's one camera.
@@ -153,13 +158,13 @@ fn run(options: Options) {
   }
 
   // It's also the one that's reported, once they're all saved.
-  claim before report.text(_, reported, _) {
+  claim before report.text(_, _, reported, _) {
     any film.plan(_, _, _) returned best { identical(best, reported) }
   }
 
   claim before io.write_stdout(_) { save_pictures returned _ }
   claim if succeeds {
-    any report.text(_, _, _) returned text { io.printed() == text.bytes }
+    any report.text(_, _, _, _) returned text { io.printed() == text.bytes }
   }
 
   solids = read_scene(options.scene.path())
@@ -168,7 +173,7 @@ fn run(options: Options) {
   names = solids.map(solid => printf.replace_control_chars(solid.name))
   {
     save_pictures(morph, best.frames, options)
-    io.write_stdout(report.text(names, best, doubts.find(morph, best)))
+    io.write_stdout(report.text(names, morph.filled, best, doubts.find(morph, best)))
   } catch io.Error(e) {
     fail Failure.write_failed("{e}")
   }

@@ -1,13 +1,16 @@
 // Words the result for the user.
 import ./doubts { Doubt }
+import ./filling { Filled }
 import ./film { Film, Frame }
+import ./routes { Leg }
 import ./search { Search }
 import ./timeline { Stop }
 import ./topology { Counts }
 import ./verdict
 
-// Returns how each leg was aligned, a row for each frame, the verdict, and any doubts about it.
-pub fn text(names: [Text], film: Film, doubts: [Doubt]) -> Text {
+// Returns how each leg was made, a row for each frame, the verdict, and any doubts about it.
+// `names` and `filled` have an item for each solid.
+pub fn text(names: [Text], filled: [Filled?], film: Film, doubts: [Doubt]) -> Text {
   claim result.contains(verdict_text(film.frames))
   claim result.contains(table_text(names, film.frames))
   claim every leg in film.legs {
@@ -15,12 +18,38 @@ pub fn text(names: [Text], film: Film, doubts: [Doubt]) -> Text {
   }
 
   var legs = ""
-  for leg in film.legs {
-    for search in leg.kept.searches { legs.add(stretch_text(names, search)) }
-  }
+  for index, leg in film.legs { legs.add(leg_text(names, filled, index, leg)) }
 
   notes = doubts.map(doubt => "Note: {doubt_text(names, doubt)}\n").join("")
   "{legs}\n{table_text(names, film.frames)}\n{verdict_text(film.frames)}{notes}"
+}
+
+fn leg_text(names: [Text], filled: [Filled?], index: Size, leg: Leg) -> Text {
+  halfway =
+    leg.kept.stops.filter_map(stop => if stop is :filled(solid) { some(solid) } else { none })
+
+  // The straight route comes last, so it's the only one tried just when the others were skipped.
+  if halfway.is_empty() and leg.tried.size == 1 { return stretch_text(names, leg.kept.searches[0]) }
+
+  forms = halfway.map(solid => stop_name(names, :filled(solid)))
+  way = if forms.is_empty() { "straight" } else { "by way of {forms.join(" and ")}" }
+  var lines = "{names[index]} into {names[index + 1]}: {way} {score_text(leg)}\n"
+  for at, solid in halfway {
+    some(form) = filled[solid] else panic("only a filled form that exists is a stop")
+    lines.add("  {forms[at]} is {names[solid]} without {lines_text(form.left_out)}\n")
+  }
+
+  for search in leg.kept.searches { lines.add("  {stretch_text(names, search)}") }
+  lines
+}
+
+fn score_text(leg: Leg) -> Text {
+  tried = leg.tried.size.with_noun("route", "routes")
+  "({tried} tried; {leg.kept.changes().with_noun("change", "changes")})"
+}
+
+fn lines_text(lines: [Size]) -> Text {
+  "{if lines.size == 1 { "line" } else { "lines" }} {lines.map(line => "{line}").join(", ")}"
 }
 
 fn stretch_text(names: [Text], search: Search) -> Text {
@@ -65,7 +94,12 @@ fn table_text(names: [Text], frames: [Frame]) -> Text {
     counts = frame.counts
     rows.add(cell(number, 5) + cell(counts.pieces, 8) + cell(counts.tunnels, 9))
     rows.add(cell(counts.cavities, 10))
-    if frame.stage is :solid(index) { rows.add("  {names[index]}") }
+    match frame.stage {
+      :solid(index) => rows.add("  {stop_name(names, :solid(index))}")
+      :filled(index) => rows.add("  {stop_name(names, :filled(index))}")
+      :melting(_, _, _) => {}
+    }
+
     rows.add("\n")
   }
 

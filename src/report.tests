@@ -23,7 +23,7 @@ fn report_on(rows: [Row], doubts: [Doubt] = []) -> Text {
     }
   })
 
-  text(["first", "last"], Film { legs: [], frames }, doubts)
+  text(["first", "last"], [], Film { legs: [], frames }, doubts)
 }
 
 // The lines that README.md describes, worked out without any of the report's or verdict's code.
