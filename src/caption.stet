@@ -2,7 +2,7 @@
 import shading { Rgb, vec2 }
 import ./film { Frame }
 import ./pen { Pen }
-import ./picture { Picture }
+import ./picture { Picture, backdrop }
 import ./verdict
 
 const ink: Rgb = shading.srgb(0x33373d)
@@ -47,11 +47,21 @@ fn add_counts(edit picture: Picture, frames: [Frame], number: Size) {
   }
 }
 
-// Supplied solids are gray dots, offending frames are red ticks, and this frame is a dark dot.
+// Supplied solids are gray dots, filled forms are hollow ones, offending frames are red ticks, and
+// this frame is a dark dot.
 fn add_timeline(edit picture: Picture, frames: [Frame], number: Size) {
   places =
     List.filled_by(frames.size, at => vec2(0.08 + 0.84 * F32(at) / F32(frames.size - 1), 0.955))
   Pen { color: faint, width: 0.003 }.line(edit picture, places[0], places[frames.size - 1])
+
+  // These come first, so that on a crowded timeline they don't hollow out a solid's dot.
+  for at, frame in frames {
+    if frame.stage is :filled(_) {
+      Pen { color: faint, width: 0.014 }.line(edit picture, places[at], places[at])
+      Pen { color: backdrop, width: 0.008 }.line(edit picture, places[at], places[at])
+    }
+  }
+
   for at, frame in frames {
     if frame.stage is :solid(_) {
       Pen { color: faint, width: 0.014 }.line(edit picture, places[at], places[at])

@@ -1,4 +1,5 @@
 import ./alignment
+import ./timeline { Stage, straight }
 import ./topology { Counts }
 
 const side = 256
@@ -69,5 +70,18 @@ test "the timeline marks this frame and each offending one, and no other" (run: 
     above = pixels[241 * side + x]
     expect (above.r > above.g + 0.2) == (at > 0 and run[at] != run[at - 1])
     expect pixels[244 * side + x].r.is_near(ink.r, 1e-6) == (at == number)
+  }
+}
+
+test "a supplied solid is a gray dot, and a filled form is a hollow one" {
+  stages: List<Stage> = [:solid(0), :melting(straight(0), 1, 2), :filled(1), :solid(1)]
+  counts = Counts { pieces: 1, tunnels: 0, cavities: 0 }
+  frames = stages.map(stage => Frame { stage, alignment: alignment.as_supplied, counts })
+  pixels = add(Picture { side: 512, pixels: List.filled(512 * 512, backdrop) }, frames, 0).pixels
+
+  // The line is on rows 488 and 489, and only a dot reaches row 486.
+  for (x, has_rim, has_middle) in [(184, false, true), (327, true, false), (471, true, true)] {
+    expect pixels[486 * 512 + x].r.is_near(if has_rim { faint.r } else { backdrop.r }, 0.05)
+    expect pixels[488 * 512 + x].r.is_near(if has_middle { faint.r } else { backdrop.r }, 0.15)
   }
 }

@@ -762,3 +762,32 @@ test "a form that's too long, or has its solid's voxels, isn't tried" with scena
     """
   expect_report(lines, "--halfway --frames 3 --grid 32", stdout)
 }
+
+test "the pictures show all of a filled form, though it's larger than either solid" with scenarios {
+  // The rod is cut from 2.8 long to 2.
+  rod =
+    "add cylinder radius 0.5 height 2.8 axis x; carve cylinder radius 1 height 2 at 1.6 0 0 axis x"
+  with_scene(scene_text([rod, "add ball radius 0.5"]), () => {
+    stdout = run_command("in out {from_level} --grid 16 --frames 3 --halfway").stdout
+    expect stdout.starts_with("s0 into s1: by way of filled s0")
+
+    (_, cut) = middle_and_width(saved_frame(0))
+    (middle, whole) = middle_and_width(saved_frame(1))
+    expect whole.is_near(1.4 * cut, 2) and middle.is_near(64, 3) and whole < 0.86 * 128
+  })
+}
+
+test "a filled form that's on no winning route leaves the pictures as they were" with scenarios {
+  // Filled, the vase would have a cavity for a moment, and it would have its foot back.
+  foot = "carve cylinder radius 2 height 1 at 0 0 -1.3"
+  vase = "{ball}; {foot}; carve ball radius 0.5; carve cylinder at 0 0 1 radius 0.35 height 2"
+  with_scene(scene_text([vase, vase]), () => {
+    command = "in out {from_level} --grid 24 --frames 3 --tries 1"
+    expect run_command(command).stdout.starts_with("s0 into s1: as supplied\n")
+    before = List.filled_by(3, number => saved_frame(number))
+
+    stdout = run_command("{command} --halfway").stdout
+    expect stdout.starts_with("s0 into s1: straight (3 routes tried; 0 changes)\n")
+    expect List.filled_by(3, number => saved_frame(number)) == before
+  })
+}

@@ -3,6 +3,8 @@ import shading { Rgb }
 
 pub type Side = Int where 64 <= it <= 4096
 
+pub const backdrop: Rgb = shading.srgb(0xf4f1ea)
+
 // The pixels are in rows from the top, in linear light.
 pub data Picture { side: Side, pixels: List<Rgb> } where pixels.size == side * side
 

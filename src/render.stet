@@ -6,9 +6,8 @@ import ./distances { Distances }
 import ./geometry { Bounds, Vec, up, vec }
 import ./grid
 import ./morph { Shape }
-import ./picture { Picture, Side }
+import ./picture { Picture, Side, backdrop }
 
-const backdrop: Rgb = shading.srgb(0xf4f1ea)
 const sunlight: Rgb = shading.rgb(0.85, 0.8, 0.72)
 const skylight: Rgb = shading.rgb(0.44, 0.46, 0.52)
 
