@@ -11,7 +11,7 @@ import ./timeline { straight }
 import ./topology { Counts }
 
 // `moments` has a leg's counts from end to end, and every `cuts`th of them is a frame's.
-data Run { guess: Guess, moments: List<Counts>, cuts: Int }
+pub data Run { guess: Guess, moments: List<Counts>, cuts: Int }
 
 fn plain_run(morph: Morph, leg: Size, steps: Size, guess: Guess) -> Run {
   (start, end) =
@@ -31,7 +31,7 @@ fn named(counts: Counts) -> [(Str, Int); 3] {
   [("pieces", counts.pieces), ("tunnels", counts.tunnels), ("cavities", counts.cavities)]
 }
 
-fn changes(moments: [Counts]) -> Int {
+pub fn changes(moments: [Counts]) -> Int {
   var total = 0
   for at in 1..moments.size {
     for kind in 0..3 {
@@ -50,7 +50,7 @@ fn Run.score(self) -> (Int, Int) {
 }
 
 // Returns the best run, and the words for how it was found.
-fn plain_search(morph: Morph, leg: Size, steps: Size, tries: Int) -> (Run, Text) {
+pub fn plain_search(morph: Morph, leg: Size, steps: Size, tries: Int) -> (Run, Text) {
   (from, to) = (morph.fields[leg], morph.fields[leg + 1])
   obvious = guesses.first_guesses(from, to, morph.spacing, tries.ceil_div(2))
   supplied = plain_run(morph, leg, steps, obvious[0])
@@ -83,6 +83,24 @@ fn change_words(was: Counts, now: Counts) -> Text {
   words.join(", ")
 }
 
+// `first` is the number of the frame that the run starts on.
+pub fn Run.offending_lines(self, first: Int) -> List<Text> {
+  var lines = List<Text>()
+  for step in 0..(@moments.size - 1) / @cuts {
+    frame = first + step + 1
+    moments = @moments[step * @cuts..(step + 1) * @cuts + 1]
+    (was, now) = (moments[0], moments[@cuts])
+    if now != was {
+      lines.push("  frame {frame}: {change_words(was, now)}")
+    } else if moments.first_where(counts => counts != was) is some(brief) {
+      when = "briefly, between frames {frame - 1} and {frame}"
+      lines.push("  frame {frame}: {change_words(was, brief)} ({when})")
+    }
+  }
+
+  lines
+}
+
 // Returns the report's lines on each leg, and those on each offending frame.
 fn plain_lines(morph: Morph, frames: Size, tries: Int) -> (List<Text>, List<Text>) {
   legs = morph.fields.size - 1
@@ -91,17 +109,8 @@ fn plain_lines(morph: Morph, frames: Size, tries: Int) -> (List<Text>, List<Text
     steps = (frames - 1 - frame).ceil_div(legs - leg)
     (run, words) = plain_search(morph, leg, steps, tries)
     searches.push("s{leg} into s{leg + 1}: {words}")
-    for step in 0..steps {
-      frame += 1
-      moments = run.moments[step * run.cuts..(step + 1) * run.cuts + 1]
-      (was, now) = (moments[0], moments[run.cuts])
-      if now != was {
-        offending.push("  frame {frame}: {change_words(was, now)}")
-      } else if moments.first_where(counts => counts != was) is some(brief) {
-        when = "briefly, between frames {frame - 1} and {frame}"
-        offending.push("  frame {frame}: {change_words(was, brief)} ({when})")
-      }
-    }
+    offending.append(run.offending_lines(frame))
+    frame += steps
   }
 
   (searches, offending)
