@@ -17,7 +17,9 @@ pub type Field {
 
 // Returns none if no voxel is inside the solid.
 pub fn Field.measure(take solid: Solid, bounds: Bounds, spacing: F64) -> Field? {
-  claim if result is some(field) { identical(field.solid, old solid) }
+  claim if result is some(field) {
+    identical(field.solid, old solid) and identical(field.bounds, bounds)
+  }
 
   measured = try Distances.measure(bounds, spacing, point => solid.clearance(point))
   Field { solid, bounds, thickness: measured.greatest_depth() + spacing, spacing, measured }

@@ -2,7 +2,6 @@
 import ./field { Field }
 import ./geometry { Bounds }
 import ./morph { Shape }
-import ./solids { Part, Solid }
 
 // `left_out` has the scene's lines for the carves that went, in rising order.
 pub data Filled { field: Field, left_out: List<Size> }
@@ -11,17 +10,32 @@ pub data Filled { field: Field, left_out: List<Size> }
 // more than 1.5 times 0.6.
 const most_growth: F64 = 1.500001
 
+// Whether it has this solid's counts and color, and contains all of it.
+pub spec fn Filled.fills(self, field: Field, spacing: F64) -> Bool {
+  Shape.of(@field).counts(spacing) == Shape.of(field).counts(spacing)
+    and @field.solid.contains(field.solid)
+    and identical(@field.solid.color, field.solid.color)
+}
+
 // Returns none if no carve can go.
 pub fn fill(field: Field, spacing: F64) -> Filled? {
+  claim if result is some(form) { form.fills(field, spacing) }
+
   counts = Shape.of(field).counts(spacing)
   limit = most_growth * longest_side(field.bounds)
 
   var kept = field.solid, bounds = field.bounds, left_out = List<Size>()
   loop {
+    invariant Shape.unblended(kept, bounds).counts(spacing) == counts
+    invariant kept.contains(field.solid) and identical(kept.color, field.solid.color)
+
     before = left_out.size
     for at in reverse 0..kept.parts.size {
+      invariant Shape.unblended(kept, bounds).counts(spacing) == counts
+      invariant kept.contains(field.solid) and identical(kept.color, field.solid.color)
+
       if kept.parts[at].action is not :carve { continue }
-      trial = Solid { ..kept, parts: kept.parts[..at] + kept.parts[at + 1..] }
+      trial = kept.without_carve(at)
       box = trial.bounds()
 
       // The size comes first, since a sliver may be cut from something far too large to count.

@@ -46,6 +46,10 @@ pub fn Morph.new(solids: Solids, voxels: Int) -> Morph {
 pub fn Morph.add_filled_forms(edit self) {
   // The supplied solids and the voxel stay as they are.
   claim identical(self, Morph { ..old self, filled: @filled })
+  claim @filled.size == @fields.size
+  claim every index, filled in @filled {
+    if filled is some(form) { form.fills(@fields[index], @spacing) }
+  }
 
   @filled = parallel.map(@fields, field => filling.fill(field, @spacing))
 }

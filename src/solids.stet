@@ -55,8 +55,12 @@ pub fn Part.bounds(self) -> Bounds {
 // Returns a number that's negative exactly inside the solid. Its size is never more than the
 // distance to the surface, but it's less near a face that another part has buried or carved away.
 pub fn Solid.clearance(self, point: Vec) -> F64 {
+  claim identical(result, clearance_of(@parts, point))
+
   var nearest = F64.infinity()
-  for part in @parts {
+  for at, part in @parts {
+    invariant identical(nearest, clearance_of(@parts[..at], point))
+
     distance = part.distance(point)
     nearest = match part.action {
       :add => min(nearest, distance)
@@ -65,6 +69,52 @@ pub fn Solid.clearance(self, point: Vec) -> F64 {
   }
 
   nearest
+}
+
+spec fn clearance_of(parts: [Part], point: Vec) -> F64 {
+  last = parts.last() else return F64.infinity()
+  before = clearance_of(parts[..parts.size - 1], point)
+  if last.action is :add {
+    min(before, last.distance(point))
+  } else {
+    max(before, -last.distance(point))
+  }
+}
+
+pub spec fn Solid.contains(self, other: Solid) -> Bool {
+  every point: Vec {
+    if clearance_of(other.parts, point) < 0 { clearance_of(@parts, point) < 0 }
+  }
+}
+
+pub fn Solid.without_carve(self, at: Size) -> Solid {
+  require at < @parts.size, @parts[at].action is :carve
+  claim result.contains(self)
+
+  parts = @parts[..at] + @parts[at + 1..]
+  prove every point: Vec {
+    if clearance_of(@parts, point) < 0 { clearance_of(parts, point) < 0 }
+  } by {
+    a_carve_adds_nothing(@parts, at, point)
+  }
+
+  Solid { ..self, parts }
+}
+
+proof fn a_carve_adds_nothing(parts: [Part], at: Int, point: Vec) {
+  require 0 <= at < parts.size, parts[at].action is :carve
+
+  spec others = parts[..at] + parts[at + 1..]
+  claim clearance_of(parts, point).is_nan()
+    or clearance_of(others, point) <= clearance_of(parts, point)
+
+  last = parts.size - 1
+  if at < last {
+    a_carve_adds_nothing(parts[..last], at, point)
+    prove identical(others[..last - 1], parts[..last][..at] + parts[..last][at + 1..])
+  } else {
+    prove identical(others, parts[..last])
+  }
 }
 
 // Returns a snug box that holds all of the solid. It may be empty if everything was carved away.
