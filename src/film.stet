@@ -59,7 +59,7 @@ pub fn plan(morph: Morph, frame_count: FrameCount, tries: Tries) -> Film {
   claim result.legs.size == morph.fields.size - 1
   claim every index, leg in result.legs {
     steps = timeline.share(index, result.legs.size, frame_count - 1)
-    leg.has_best_route(morph, index, steps)
+    leg.has_best_route(morph, index, steps, tries)
       and shows_route(
         result.frames,
         timeline.start(index, result.legs.size, frame_count - 1),

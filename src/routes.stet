@@ -6,59 +6,99 @@ import ./timeline { Ends, Stop }
 // There's a search for the stretch from each stop to the next.
 pub data Route { stops: List<Stop>, searches: List<Search> }
 
-pub fn Route.changes(self) -> Int { @searches.sum(found => found.best.changes) }
+pub fn Route.changes(self) -> Int {
+  claim if @searches.size == 1 { result == @searches[0].best.changes }
 
-// Whether the route runs from a leg's first solid to its second, and each stretch has its share of
-// the steps and its best attempt.
-pub spec fn Route.crosses(self, morph: Morph, leg: Size, steps: Size) -> Bool {
+  @searches.sum(found => found.best.changes)
+}
+
+// Whether each stretch has its share of the steps, and is searched as any other is, with all of the
+// tries to itself.
+pub spec fn Route.has_every_stretch(self, morph: Morph, steps: Size, tries: Tries) -> Bool {
   1 <= @searches.size <= steps
     and @stops.size == @searches.size + 1
+    and every at, found in @searches {
+      found.stretch.ends.from == @stops[at]
+        and found.stretch.ends.to == @stops[at + 1]
+        and found.stretch.steps == timeline.share(at, @searches.size, steps)
+        and identical(found, search.align(morph, found.stretch.ends, found.stretch.steps, tries))
+        and found.has_best_attempt(morph)
+    }
+}
+
+// Whether it also runs from a leg's first solid to its second.
+pub spec fn Route.crosses(self, morph: Morph, leg: Size, steps: Size, tries: Tries) -> Bool {
+  @has_every_stretch(morph, steps, tries)
     and @stops[0] == :solid(leg)
     and @stops[@searches.size] is :solid(last)
     and last == leg + 1
-    and every at, found in @searches {
-      found.stretch.ends == Ends { from: @stops[at], to: @stops[at + 1] }
-        and found.stretch.steps == timeline.share(at, @searches.size, steps)
-        and found.has_best_attempt(morph)
-    }
 }
 
 // Of equally good routes, the one that's kept is the earliest.
 pub data Leg { tried: List<Route>, kept: Route }
 
-pub spec fn Leg.has_best_route(self, morph: Morph, leg: Size, steps: Size) -> Bool {
-  @kept.crosses(morph, leg, steps)
+pub spec fn Leg.has_best_route(self, morph: Morph, leg: Size, steps: Size, tries: Tries) -> Bool {
+  @kept.crosses(morph, leg, steps, tries)
     and any route in @tried { identical(route, @kept) }
     and every route in @tried {
-      route.crosses(morph, leg, steps) and @kept.changes() <= route.changes()
+      route.crosses(morph, leg, steps, tries) and @kept.changes() <= route.changes()
     }
 }
 
 // With no filled forms, only the straight route is tried.
 pub fn choose(morph: Morph, leg: Size, steps: Size, tries: Tries) -> Leg {
   require steps > 0
-  claim result.has_best_route(morph, leg, steps)
+  claim result.has_best_route(morph, leg, steps, tries)
 
-  var tried = List<Route>()
-  for stops in ways(leg) {
-    if stops.size > 2 and is_skipped(morph, stops, steps) { continue }
-    route = follow(morph, stops, steps, tries)
-    tried.push(route)
-    if route.changes() <= route.forced_changes() { break }
+  // The leg is never worse than it would be straight, even if that route wasn't tried.
+  claim if search.align(morph, timeline.straight(leg), steps, tries) returns straight {
+    result.kept.changes() <= straight.best.changes
   }
 
-  kept = tried.min_by(route => route.changes()) else panic("the straight route is never skipped")
-  Leg { tried, kept }
+  claim if morph.filled.all(form => form is none) {
+    result.tried.size == 1 and result.kept.searches.size == 1
+  }
+
+  var tried = List<Route>()
+  for stops in detours(leg) {
+    invariant every route in tried { route.crosses(morph, leg, steps, tries) }
+    invariant if morph.filled.all(form => form is none) { tried.is_empty() }
+
+    if is_skipped(morph, stops, steps) { continue }
+    route = follow(morph, stops, steps, tries)
+    tried.push(route)
+    prove route.crosses(morph, leg, steps, tries)
+    if route.changes() <= route.forced_changes() {
+      prove route.changes() <= search.least_changes(morph, timeline.straight(leg))
+      return keep_best(tried)
+    }
+  }
+
+  route = follow(morph, [:solid(leg), :solid(leg + 1)], steps, tries)
+  prove route.crosses(morph, leg, steps, tries)
+  prove route.searches.size == 1
+  prove identical(route.searches[0], search.align(morph, timeline.straight(leg), steps, tries))
+  tried.push(route)
+  keep_best(tried)
 }
 
-// Returns each route's stops, in the order that they're tried.
-fn ways(leg: Size) -> List<List<Stop>> {
+// Returns the stops of each route but the straight one, in the order that they're tried.
+fn detours(leg: Size) -> List<List<Stop>> {
   [
     [:solid(leg), :filled(leg), :filled(leg + 1), :solid(leg + 1)],
     [:solid(leg), :filled(leg + 1), :solid(leg + 1)],
     [:solid(leg), :filled(leg), :solid(leg + 1)],
-    [:solid(leg), :solid(leg + 1)],
   ]
+}
+
+fn keep_best(take tried: List<Route>) -> Leg {
+  require tried.size > 0
+  claim identical(result.tried, old tried)
+  claim any route in result.tried { identical(route, result.kept) }
+  claim every route in result.tried { result.kept.changes() <= route.changes() }
+
+  kept = tried.min_by(route => route.changes()) else panic("a route was tried")
+  Leg { tried, kept }
 }
 
 fn is_skipped(morph: Morph, stops: [Stop], steps: Size) -> Bool {
@@ -72,6 +112,9 @@ fn stretches(stops: [Stop]) -> List<Ends> {
 }
 
 fn follow(morph: Morph, stops: [Stop], steps: Size, tries: Tries) -> Route {
+  proved require 1 <= stops.size - 1 <= steps
+  claim result.stops == stops and result.has_every_stretch(morph, steps, tries)
+
   all = stretches(stops)
   searches = List.filled_by(all.size, at => {
     search.align(morph, all[at], timeline.share(at, all.size, steps), tries)

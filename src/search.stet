@@ -19,6 +19,8 @@ fn Attempt.beats(self, other: Attempt) -> Bool {
 }
 
 pub fn difference(a: Counts, b: Counts) -> Int {
+  claim result == changes_between(a, b)
+
   (a.pieces - b.pieces).abs() + (a.tunnels - b.tunnels).abs() + (a.cavities - b.cavities).abs()
 }
 
@@ -34,6 +36,12 @@ spec fn changes_between(was: Counts, now: Counts) -> Int {
 }
 
 spec fn come_or_go(was: Int, now: Int) -> Int { max(was, now) - min(was, now) }
+
+// How many changes the counts of two shapes force on any melt from one to the other.
+pub spec fn least_changes(morph: Morph, ends: Ends) -> Int {
+  start = morph.counts(ends.from.stage(), alignment.as_supplied)
+  changes_between(start, morph.counts(ends.to.stage(), alignment.as_supplied))
+}
 
 // Whether a stretch is checked between its frames, if its two ends have the same counts, and
 // otherwise only at them.
@@ -99,6 +107,8 @@ pub type Search {
 // Whether `moments` are counted with the best attempt's alignment, and change just as much as its
 // score says, and no more than they would with any alignment that was tried.
 pub spec fn Search.has_best_attempt(self, morph: Morph) -> Bool {
+  opaque
+
   is_cut_as_needed(morph, @stretch)
     and are_counts_along(@moments, morph, @stretch, @best.guess.alignment)
     and changes_in(@moments) == @best.changes
@@ -135,6 +145,7 @@ pub fn align(morph: Morph, ends: Ends, steps: Size, tries: Tries) -> Search {
   claim 1 <= result.tried.size <= tries
   claim result.stretch.ends == ends and result.stretch.steps == steps
   claim result.has_best_attempt(morph)
+  claim result.best.changes >= least_changes(morph, ends)
 
   (from, to) = (morph.field(ends.from), morph.field(ends.to))
   start = morph.counts(ends.from.stage(), alignment.as_supplied)
@@ -176,6 +187,7 @@ pub fn align(morph: Morph, ends: Ends, steps: Size, tries: Tries) -> Search {
   prove is_cut_as_needed(morph, search.stretch)
   prove search.best.is_fairly_scored(morph, stretch)
   prove changes_in(search.moments) == search.best.changes
+  proof ends_force_changes(search.moments)
   search
 }
 
@@ -295,6 +307,16 @@ proof fn skipping_adds_no_changes(seen: [Counts?], counts: [Counts]) {
     skipping_adds_no_changes(seen[..last], counts[..last])
     one_more_moment(counts)
     if seen[last] is not none { one_more_moment(kept) }
+  }
+}
+
+proof fn ends_force_changes(moments: [Counts]) {
+  require moments.size > 0
+  claim changes_between(moments[0], moments[moments.size - 1]) <= changes_in(moments)
+
+  if moments.size > 1 {
+    ends_force_changes(moments[..moments.size - 1])
+    one_more_moment(moments)
   }
 }
 
