@@ -3,7 +3,7 @@ import ./alignment { Alignment, as_supplied }
 import ./morph { Morph }
 import ./routes { Leg, Route }
 import ./search { Search, Tries }
-import ./timeline { FrameCount, Stage }
+import ./timeline { FrameCount, Stage, Stop }
 import ./topology { Counts }
 
 pub data Frame {
@@ -46,14 +46,15 @@ pub fn plan(morph: Morph, frame_count: FrameCount, tries: Tries) -> Film {
   claim result.frames.size == frame_count
   claim result.frames[0].stage == :solid(0)
   claim result.frames[frame_count - 1].stage == :solid(morph.fields.size - 1)
+
+  // Every supplied solid has a frame, whose number doesn't depend on the routes.
   claim every index in 0..morph.fields.size {
-    result.frames.any(frame => frame.stage == :solid(index))
+    number = timeline.start(index, morph.fields.size - 1, frame_count - 1)
+    0 <= number < frame_count and result.frames[number].stage == :solid(index)
   }
 
   // Each frame's counts are those of its own shape, on the morph's one grid.
-  claim every frame in result.frames {
-    frame.counts == morph.shape(frame.stage, frame.alignment).counts(morph.spacing)
-  }
+  claim every frame in result.frames { frame.counts == morph.counts(frame.stage, frame.alignment) }
 
   // Each leg has its share of the steps, and is shown by the route that was kept for it.
   claim result.legs.size == morph.fields.size - 1
@@ -68,33 +69,100 @@ pub fn plan(morph: Morph, frame_count: FrameCount, tries: Tries) -> Film {
       )
   }
 
-  legs = List.filled_by(morph.fields.size - 1, leg => {
-    routes.choose(morph, leg, timeline.share(leg, morph.fields.size - 1, frame_count - 1), tries)
+  (leg_count, steps) = (morph.fields.size - 1, frame_count - 1)
+  legs = List.filled_by(leg_count, leg => {
+    routes.choose(morph, leg, timeline.share(leg, leg_count, steps), tries)
   })
+
+  prove every index, leg in legs {
+    leg.kept.crosses(morph, index, timeline.share(index, leg_count, steps), tries)
+  }
 
   counts = legs[0].kept.searches[0].moments[0]
   var frames: List<Frame> = [Frame { stage: :solid(0), alignment: as_supplied, counts }]
-  for leg in legs {
-    for found in leg.kept.searches { frames.append(frames_after_start(found)) }
+  for index, leg in legs {
+    invariant frames.size == 1 + timeline.start(index, leg_count, steps)
+    invariant frames[0].stage == :solid(0) and ends_on(frames, morph, :solid(index))
+    invariant every done in 0..=index {
+      number = timeline.start(done, leg_count, steps)
+      0 <= number < frames.size and frames[number].stage == :solid(done)
+    }
+
+    invariant are_counted(frames, morph)
+    invariant every done in 0..index {
+      shows_route(
+        frames,
+        timeline.start(done, leg_count, steps),
+        legs[done].kept,
+        timeline.share(done, leg_count, steps),
+      )
+    }
+
+    add_route(edit frames, leg.kept, morph, timeline.share(index, leg_count, steps), tries)
   }
 
   Film { legs, frames }
 }
 
-// Returns a frame for each step of a search's best attempt.
-fn frames_after_start(search: Search) -> List<Frame> {
-  stretch = search.stretch
-  List.filled_by(stretch.steps, done => {
+spec fn are_counted(frames: [Frame], morph: Morph) -> Bool {
+  every frame in frames { frame.counts == morph.counts(frame.stage, frame.alignment) }
+}
+
+spec fn ends_on(frames: [Frame], morph: Morph, stop: Stop) -> Bool {
+  frames.size > 0
+    and frames[frames.size - 1].stage == stop.stage()
+    and frames[frames.size - 1].counts == morph.counts(stop.stage(), as_supplied)
+}
+
+// All but `frames` and `route` are only for the proof.
+fn add_route(edit frames: List<Frame>, route: Route, morph: Morph, _steps: Size, _tries: Tries) {
+  proved require route.has_every_stretch(morph, _steps, _tries)
+  proved require ends_on(frames, morph, route.stops[0]) and are_counted(frames, morph)
+  claim frames.size == old frames.size + _steps and identical(frames[..old frames.size], old frames)
+  claim ends_on(frames, morph, route.stops[route.searches.size]) and are_counted(frames, morph)
+  claim shows_route(frames, old frames.size - 1, route, _steps)
+
+  spec before = frames
+  for at, found in route.searches {
+    invariant frames.size == before.size + timeline.start(at, route.searches.size, _steps)
+    invariant frames.size >= before.size and identical(frames[..before.size], before)
+    invariant ends_on(frames, morph, route.stops[at]) and are_counted(frames, morph)
+    invariant every done in 0..at {
+      shows(
+        frames,
+        before.size - 1 + timeline.start(done, route.searches.size, _steps),
+        route.searches[done],
+      )
+    }
+
+    add_stretch(edit frames, found, morph)
+  }
+}
+
+// Adds a frame for each step of a search's best attempt.
+fn add_stretch(edit frames: List<Frame>, found: Search, _morph: Morph) {
+  proved require search.are_counts_along(
+    found.moments, _morph, found.stretch, found.best.guess.alignment,
+  )
+  proved require ends_on(frames, _morph, found.stretch.ends.from) and are_counted(frames, _morph)
+  claim frames.size == old frames.size + found.stretch.steps
+  claim identical(frames[..old frames.size], old frames)
+  claim ends_on(frames, _morph, found.stretch.ends.to) and are_counted(frames, _morph)
+  claim shows(frames, old frames.size - 1, found)
+
+  (stretch, alignment) = (found.stretch, found.best.guess.alignment)
+  proof search.frames_are_moments(found.moments, _morph, stretch, alignment)
+  frames.append(List.filled_by(stretch.steps, done => {
     step = done + 1
     Frame {
       stage: if step < stretch.steps {
-        stretch.stage(step * stretch.cuts)
+        :melting(stretch.ends, step, stretch.steps)
       } else {
         stretch.ends.to.stage()
       },
-      alignment: if step < stretch.steps { search.best.guess.alignment } else { as_supplied },
-      counts: search.moments[step * stretch.cuts],
-      between: search.moments_before(step),
+      alignment: if step < stretch.steps { alignment } else { as_supplied },
+      counts: found.moments[step * stretch.cuts],
+      between: found.moments_before(step),
     }
-  })
+  }))
 }

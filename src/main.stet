@@ -150,6 +150,16 @@ fn run(options: Options) {
       }
   }
 
+  // Only the option gives it filled forms.
+  claim before film.plan(morph, _, _) { options.halfway or morph.filled.all(form => form is none) }
+
+  // Each one has its solid's counts, and contains all of it.
+  claim before film.plan(morph, _, _) {
+    morph.filled.size == morph.fields.size and every index, filled in morph.filled {
+      if filled is some(form) { form.fills(morph.fields[index], morph.spacing) }
+    }
+  }
+
   // Its frames are the ones that are saved.
   claim before save_pictures(morph, frames, asked) {
     identical(asked, options) and any film.plan(planned, _, _) returned best {

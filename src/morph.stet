@@ -28,6 +28,10 @@ pub fn Morph.new(solids: Solids, voxels: Int) -> Morph {
       and every index, solid in solids { identical(result.fields[index].solid, solid) }
   }
 
+  claim if succeeds {
+    result.filled.size == solids.size and result.filled.all(form => form is none)
+  }
+
   bounds = solids.map(solid => solid.bounds())
   var longest: F64 = 0
   for box in bounds {
@@ -181,6 +185,9 @@ pub fn Shape.counts(self, spacing: F64) -> Counts {
 }
 
 pub fn Morph.counts(self, stage: Stage, alignment: Alignment) -> Counts {
+  // The search's and the film's claims use this, and the pictures are drawn from that shape.
+  claim result == @shape(stage, alignment).counts(@spacing)
+
   @shape(stage, alignment).counts(@spacing)
 }
 

@@ -13,33 +13,52 @@ import ./verdict
 pub fn text(names: [Text], filled: [Filled?], film: Film, doubts: [Doubt]) -> Text {
   claim result.contains(verdict_text(film.frames))
   claim result.contains(table_text(names, film.frames))
-  claim every leg in film.legs {
-    every search in leg.kept.searches { result.contains(search_text(search)) }
-  }
+  claim result.starts_with(legs_text(names, filled, film.legs))
 
-  var legs = ""
-  for index, leg in film.legs { legs.add(leg_text(names, filled, index, leg)) }
-
+  legs = legs_text(names, filled, film.legs)
   notes = doubts.map(doubt => "Note: {doubt_text(names, doubt)}\n").join("")
   "{legs}\n{table_text(names, film.frames)}\n{verdict_text(film.frames)}{notes}"
 }
 
+fn legs_text(names: [Text], filled: [Filled?], legs: [Leg]) -> Text {
+  claim every index, leg in legs { result.contains(leg_text(names, filled, index, leg)) }
+
+  var lines = ""
+  for index, leg in legs {
+    invariant every done in 0..index { lines.contains(leg_text(names, filled, done, legs[done])) }
+
+    lines.add(leg_text(names, filled, index, leg))
+  }
+
+  lines
+}
+
 fn leg_text(names: [Text], filled: [Filled?], index: Size, leg: Leg) -> Text {
-  halfway =
-    leg.kept.stops.filter_map(stop => if stop is :filled(solid) { some(solid) } else { none })
+  claim every search in leg.kept.searches { result.contains(search_text(search)) }
+  claim if leg.tried.size > 1 or leg.kept.searches.size > 1 { result.contains(score_text(leg)) }
 
   // The straight route comes last, so it's the only one tried just when the others were skipped.
-  if halfway.is_empty() and leg.tried.size == 1 { return stretch_text(names, leg.kept.searches[0]) }
+  if leg.tried.size == 1 and leg.kept.searches is [only] { return stretch_text(names, only) }
 
+  halfway =
+    leg.kept.stops.filter_map(stop => if stop is :filled(solid) { some(solid) } else { none })
   forms = halfway.map(solid => stop_name(names, :filled(solid)))
   way = if forms.is_empty() { "straight" } else { "by way of {forms.join(" and ")}" }
   var lines = "{names[index]} into {names[index + 1]}: {way} {score_text(leg)}\n"
   for at, solid in halfway {
+    invariant lines.contains(score_text(leg))
+
     some(form) = filled[solid] else panic("only a filled form that exists is a stop")
     lines.add("  {forms[at]} is {names[solid]} without {lines_text(form.left_out)}\n")
   }
 
-  for search in leg.kept.searches { lines.add("  {stretch_text(names, search)}") }
+  for at, search in leg.kept.searches {
+    invariant lines.contains(score_text(leg))
+    invariant every done in leg.kept.searches[..at] { lines.contains(search_text(done)) }
+
+    lines.add("  {stretch_text(names, search)}")
+  }
+
   lines
 }
 
@@ -53,6 +72,8 @@ fn lines_text(lines: [Size]) -> Text {
 }
 
 fn stretch_text(names: [Text], search: Search) -> Text {
+  claim result.contains(search_text(search))
+
   ends = search.stretch.ends
   "{stop_name(names, ends.from)} into {stop_name(names, ends.to)}: {search_text(search)}\n"
 }
