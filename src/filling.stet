@@ -26,6 +26,7 @@ pub fn fill(field: Field, spacing: F64) -> Filled? {
 
   var kept = field.solid, bounds = field.bounds, left_out = List<Size>()
   loop {
+    // Whatever has gone so far, what's kept could be the filled form.
     invariant Shape.unblended(kept, bounds).counts(spacing) == counts
     invariant kept.contains(field.solid) and identical(kept.color, field.solid.color)
 

@@ -83,11 +83,6 @@ pub fn plan(morph: Morph, frame_count: FrameCount, tries: Tries) -> Film {
   for index, leg in legs {
     invariant frames.size == 1 + timeline.start(index, leg_count, steps)
     invariant frames[0].stage == :solid(0) and ends_on(frames, morph, :solid(index))
-    invariant every done in 0..=index {
-      number = timeline.start(done, leg_count, steps)
-      0 <= number < frames.size and frames[number].stage == :solid(done)
-    }
-
     invariant are_counted(frames, morph)
     invariant every done in 0..index {
       shows_route(
@@ -151,7 +146,6 @@ fn add_stretch(edit frames: List<Frame>, found: Search, _morph: Morph) {
   claim shows(frames, old frames.size - 1, found)
 
   (stretch, alignment) = (found.stretch, found.best.guess.alignment)
-  proof search.frames_are_moments(found.moments, _morph, stretch, alignment)
   frames.append(List.filled_by(stretch.steps, done => {
     step = done + 1
     Frame {

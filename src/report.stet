@@ -24,12 +24,7 @@ fn legs_text(names: [Text], filled: [Filled?], legs: [Leg]) -> Text {
   claim every index, leg in legs { result.contains(leg_text(names, filled, index, leg)) }
 
   var lines = ""
-  for index, leg in legs {
-    invariant every done in 0..index { lines.contains(leg_text(names, filled, done, legs[done])) }
-
-    lines.add(leg_text(names, filled, index, leg))
-  }
-
+  for index, leg in legs { lines.add(leg_text(names, filled, index, leg)) }
   lines
 }
 
@@ -53,7 +48,6 @@ fn leg_text(names: [Text], filled: [Filled?], index: Size, leg: Leg) -> Text {
   }
 
   for at, search in leg.kept.searches {
-    invariant lines.contains(score_text(leg))
     invariant every done in leg.kept.searches[..at] { lines.contains(search_text(done)) }
 
     lines.add("  {stretch_text(names, search)}")

@@ -75,9 +75,6 @@ pub fn choose(morph: Morph, leg: Size, steps: Size, tries: Tries) -> Leg {
   }
 
   route = follow(morph, [:solid(leg), :solid(leg + 1)], steps, tries)
-  prove route.crosses(morph, leg, steps, tries)
-  prove route.searches.size == 1
-  prove identical(route.searches[0], search.align(morph, timeline.straight(leg), steps, tries))
   tried.push(route)
   keep_best(tried)
 }

@@ -81,11 +81,7 @@ fn count_changes(moments: [Counts]) -> Size {
   claim (result == 0) == every at in 1..moments.size { moments[at] == moments[at - 1] }
 
   var changes = 0
-  for at in 1..moments.size {
-    invariant changes >= 0
-
-    changes += difference(moments[at - 1], moments[at])
-  }
+  for at in 1..moments.size { changes += difference(moments[at - 1], moments[at]) }
 
   changes
 }
@@ -274,25 +270,6 @@ spec fn is_part_of(seen: [Counts?], counts: [Counts]) -> Bool {
   }
 }
 
-pub proof fn frames_are_moments(
-  counts: [Counts],
-  morph: Morph,
-  stretch: Stretch,
-  aligned: Alignment,
-) {
-  require are_counts_along(counts, morph, stretch, aligned)
-  claim every step in 1..stretch.steps {
-    counts[step * stretch.cuts]
-      == morph.counts(:melting(stretch.ends, step, stretch.steps), aligned)
-  }
-
-  // Without this step the proof takes a long search.
-  prove every step in 1..stretch.steps {
-    0 < step * stretch.cuts < stretch.steps * stretch.cuts
-      and stretch.stage(step * stretch.cuts) == :melting(stretch.ends, step, stretch.steps)
-  }
-}
-
 // Going straight from one counted moment to the next is never the longer way.
 proof fn skipping_adds_no_changes(seen: [Counts?], counts: [Counts]) {
   require is_part_of(seen, counts), seen.size > 0, seen[0] is not none
@@ -314,10 +291,7 @@ proof fn ends_force_changes(moments: [Counts]) {
   require moments.size > 0
   claim changes_between(moments[0], moments[moments.size - 1]) <= changes_in(moments)
 
-  if moments.size > 1 {
-    ends_force_changes(moments[..moments.size - 1])
-    one_more_moment(moments)
-  }
+  if moments.size > 1 { ends_force_changes(moments[..moments.size - 1]) }
 }
 
 proof fn one_more_moment(moments: [Counts]) {

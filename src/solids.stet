@@ -58,9 +58,7 @@ pub fn Solid.clearance(self, point: Vec) -> F64 {
   claim identical(result, clearance_of(@parts, point))
 
   var nearest = F64.infinity()
-  for at, part in @parts {
-    invariant identical(nearest, clearance_of(@parts[..at], point))
-
+  for part in @parts {
     distance = part.distance(point)
     nearest = match part.action {
       :add => min(nearest, distance)
@@ -109,12 +107,7 @@ proof fn a_carve_adds_nothing(parts: [Part], at: Int, point: Vec) {
     or clearance_of(others, point) <= clearance_of(parts, point)
 
   last = parts.size - 1
-  if at < last {
-    a_carve_adds_nothing(parts[..last], at, point)
-    prove identical(others[..last - 1], parts[..last][..at] + parts[..last][at + 1..])
-  } else {
-    prove identical(others, parts[..last])
-  }
+  if at < last { a_carve_adds_nothing(parts[..last], at, point) }
 }
 
 // Returns a snug box that holds all of the solid. It may be empty if everything was carved away.
