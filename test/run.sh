@@ -16,3 +16,23 @@ tail -n 1 report | grep -q '^Tear-free'
 
 "$PROGRAM" "$examples/ball-doughnut.scene" ball --size 64 > report
 grep -qx 'Not tear-free. Offending frames: [0-9]*' report
+
+"$PROGRAM" "$examples/doughnut-mug-alone.scene" alone --halfway --size 64 > report
+grep -qx 'doughnut into mug: by way of filled mug (1 route tried; 0 changes)' report
+grep -qx '   24       1        1         0  filled mug' report
+tail -n 1 report | grep -q '^Tear-free'
+
+# A straw's one carve makes its hole, so the option changes nothing.
+cat > scene <<END
+solid doughnut
+  add ring radius 1 tube 0.4
+solid straw
+  add cylinder radius 0.3 height 3
+  carve cylinder radius 0.25 height 4
+END
+
+"$PROGRAM" scene without --size 64 > expected
+"$PROGRAM" scene with --size 64 --halfway > report
+grep -q '^Not tear-free' report
+diff expected report
+diff -r without with
