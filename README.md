@@ -4,16 +4,21 @@ Melts one solid into another in shaded PPM frames. It counts each frame's pieces
 cavities on a voxel grid, and looks for an alignment that never changes those counts.
 
     stet build src/main.stet -o tmp/melt
-    tmp/melt examples/doughnut-mug.scene tmp/frames
+    tmp/melt examples/doughnut-mug-alone.scene tmp/frames --halfway
 
-That takes about ten seconds, saves frame-0000.ppm to frame-0047.ppm, and prints:
+That scene has just a doughnut and a mug, and `--halfway` finds the shape to go through. It takes
+about fifteen seconds, saves frame-0000.ppm to frame-0047.ppm, and prints:
 
-    doughnut into lump: center on center (2 alignments tried; 0 changes, against 2 as supplied)
-    lump into mug: as supplied
+    doughnut into mug: by way of filled mug (1 route tried; 0 changes)
+      filled mug is mug without line 11
+      doughnut into filled mug: hole on hole (3 alignments tried; 0 changes, against 2 as supplied)
+      filled mug into mug: as supplied
 
     frame  pieces  tunnels  cavities
         0       1        1         0  doughnut
         1       1        1         0
+      ...
+       24       1        1         0  filled mug
       ...
        47       1        1         0  mug
 
@@ -29,14 +34,15 @@ A tear between two frames is listed too, under the later one, with the first mom
       frame 40: tunnels go from 1 to 2 (briefly, between frames 39 and 40)
 
 Each picture has its own frame's counts, in red while they differ from the first frame's, and a
-timeline with the offending frames in red. **An earlier run's frame-NNNN.ppm files in the folder are
-removed.**
+timeline with the offending frames in red. There a supplied solid is a gray dot, and a filled form
+is a hollow one. **An earlier run's frame-NNNN.ppm files in the folder are removed.**
 
 | Option | Default | |
 |-|-|-|
 | `--frames N` | 48 | frames in all, from 2 to 10000 |
+| `--halfway` | off | try going by way of the solids with their carves filled in |
 | `--grid N` | 64 | voxels along the largest solid's longest side, from 8 to 256 |
-| `--tries N` | 100 | the most alignments to try from each solid to the next |
+| `--tries N` | 100 | the most alignments to try from each shape to the next |
 | `--size N` | 512 | each picture's width and height, from 64 to 4096 |
 | `--turn DEGREES`, `--tilt DEGREES` | 15, 28 | how far the camera is around to the right, and looks down |
 
@@ -60,7 +66,36 @@ unless you say. The `axis` of a ring or a cylinder is `x`, `y`, `z` or three num
 left out. z is up, x is to the right, and y is away from you.
 
 Thin walls tend to tear when they grow out of nothing, so a doughnut may not melt straight into a
-mug. Give it a halfway shape, such as the mug before it's hollowed.
+mug. Use `--halfway`, or give it a halfway shape of your own, as examples/doughnut-mug.scene does.
+
+## Finding halfway shapes
+
+With `--halfway`, a solid may have a **filled form**, called `filled NAME`: the solid without the
+carves that its counts don't need. Its carves are taken from last to first. One is left out if the
+shape then still has the solid's three counts, and its longest side is at most 1.5 times the
+solid's. That goes round again until no more go, and if none went, there's no filled form. It has
+its solid's color, and the voxel still goes by the supplied solids alone.
+
+A leg is the melt from one supplied solid, A, to the next, B. Its **routes** are tried in order:
+1. by way of filled A and filled B
+2. by way of filled B
+3. by way of filled A
+4. straight
+
+A **stretch** is the melt from one shape on a route to the next. Any of the first three routes is
+skipped if it lacks a filled form, has more stretches than the leg has steps, or has two shapes in a
+row with the very same voxels. The stretches share the leg's steps, so the supplied solids keep
+their frames. Each is searched, checked and scored just as a leg between two supplied solids is
+(see "How it aligns"), with `--tries` to itself. So a leg that tears by every route can take up to
+eight searches.
+
+The route whose stretches have the fewest changes in all wins, and the earlier wins a tie. The
+trying stops at one that has no more changes than A's and B's own counts force. The report gives the
+winner, the scene's lines that its filled forms leave out, and a line for each stretch. A leg whose
+first three routes were all skipped has just its usual line.
+
+**Filling doesn't help a thin solid whose carve makes its hole, such as a straw.** Its counts need
+that carve, so it has no filled form.
 
 ## What's too fine to count
 
@@ -94,13 +129,12 @@ that each solid appears just as it was supplied. The attempt in which the fewest
 cavities come or go wins, and one that's sure to lose is given up early. The search isn't
 exhaustive, so it can miss a tear-free morph.
 
-A leg is the melt from one solid to the next. If its two solids have the same three counts, it's
-also counted at **checked moments** between its frames: each step is cut into the fewest equal
-parts, four at least, that give the leg 96 parts or more. Its attempts are scored from each moment
-to the next, frames included, and a frame offends if it, or a checked moment since the frame before,
-differs from that earlier frame. **A tear that falls between two checked moments can still be
-missed.** A leg whose solids' counts differ has to tear anyway, and is scored and listed by its
-frames alone.
+If a leg's two solids have the same three counts, or a stretch's two shapes do, it's also counted at
+**checked moments** between its frames: each step is cut into the fewest equal parts, four at least,
+that give the leg 96 parts or more. Its attempts are scored from each moment to the next, frames
+included, and a frame offends if it, or a checked moment since the frame before, differs from that
+earlier frame. **A tear that falls between two checked moments can still be missed.** A leg whose
+solids' counts differ has to tear anyway, and is scored and listed by its frames alone.
 
 The verdict is about the morph's own grid. A `Note:` follows it if a grid twice as fine counts a
 supplied solid differently. A hole that's under a voxel wide is usually too fine for that grid too,
@@ -114,22 +148,33 @@ that's seen edge on, may be broken up or missing.
 
 Proved, for runs that don't panic:
 - **The frames.** There are as many as you asked for, in order, from the first solid to the last,
-  and each halfway shape has one. Such a frame's field is that solid's own, whatever the alignment.
-  Any other frame blends the solids on either side of it, and is given the kept attempt's alignment.
+  and each supplied solid has one, whose number doesn't depend on the routes. Each filled form on a
+  kept route has one too. Such a frame's field is that shape's own, whatever the alignment. Any
+  other frame blends the shapes on either side of it, and is given the kept attempt's alignment.
   Reading the scene, the parts' geometry and the blend's arithmetic are only tested.
 - **The counts.** Each frame's are those of its own shape, by one rule and with one size of voxel.
-  So are each checked moment's. A leg has checked moments just when its solids' counts agree, and
+  So are each checked moment's. A stretch has checked moments just when its ends' counts agree, and
   they're evenly spaced, and as many as is said above. That the rule counts correctly is only
   tested.
-- **The best attempt.** The kept attempt's score is how many pieces, tunnels and cavities come or go
-  over the morph's own frames and checked moments. No alignment on record changes them less at those
-  same moments, even one that was given up early. The first attempt is as supplied, and its score is
-  exact too. Which others are tried, when the search stops and how ties are broken are only tested.
+- **The filled forms.** Each has its solid's counts and color, and contains all of it. Making them
+  leaves the supplied solids and the voxel alone, and without `--halfway` there are none. Which
+  carves go, and the limit on size, are only tested.
+- **The routes.** The kept route has no more changes than any that was tried, or than the straight
+  route has, tried or not. With no filled forms, only that one is tried. Each stretch has its share
+  of the steps, and the same search as any other, with all of `--tries`. Adding up a route's
+  changes, which routes are skipped, their order and ties are only tested. So is the straight
+  route's being the same with and without the option.
+- **The best attempt.** In each stretch, the kept attempt's score is how many pieces, tunnels and
+  cavities come or go over the morph's own frames and checked moments. No alignment on record
+  changes them less at those same moments, even one that was given up early. The first attempt is as
+  supplied, and its score is exact too. Which others are tried, when the search stops and how ties
+  are broken are only tested.
 - **The report.** It's of the same frames as the pictures, and is printed after they're all saved.
   Its verdict says "Tear-free" exactly when every frame and checked moment has the same three
-  counts. Otherwise it lists every offending frame, in order, and no other. It names the kept
-  attempt, and sets its score against the one as supplied. The table's rows, the solids' names, the
-  words for each change, which moment they give, and the notes are only tested.
+  counts. Otherwise it lists every offending frame, in order, and no other. It names each stretch's
+  kept attempt, and sets its score against the one as supplied. A route's heading, the lines left
+  out, the table's rows, the shapes' names, the words for each change, which moment they give, and
+  the notes are only tested.
 - **The pictures.** Every frame is saved under its own number. It's drawn from the shape that was
   counted, through the morph's one camera, and its caption has its own number and counts. The
   drawing itself, the lettering, the timeline and the spelling of the files' names are only tested.
@@ -149,10 +194,13 @@ Only tested:
 - That two runs which save into one folder take turns, and leave only the later one's frames.
 - The whole search and each offending frame's line, against a plain version that counts every
   checked moment of every alignment, on random morphs.
+- The filled forms, the routes and all that the report says of them, against a plain version that
+  edits the scene and supplies each shape as a solid, on random morphs.
 - The report's table and verdict, against a plain version. The saved pictures are read back, and
   compared with the report.
 
 Checked at run time: files other than the scene and the folder are out of the program's reach.
 
-The scripts in test/ run the examples, a doughnut straight into a mug, and the largest sizes. slow/
-has one for the most frames, and one that counts a bowl at every grid from 32 to 256.
+The scripts in test/ run the examples, a doughnut straight into a mug, a straw, and the largest
+sizes. slow/ has one for the most frames, one for `--halfway` on the largest grid, and one that
+counts a bowl at every grid from 32 to 256.
