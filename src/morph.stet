@@ -73,6 +73,11 @@ fn Posed.bounds(self) -> Bounds { @pose.move_bounds(@field.bounds) }
 fn Posed.thickness(self) -> F64 { @field.thickness * @pose.scale }
 
 pub fn Morph.field(self, stop: Stop) -> read Field {
+  claim if stop is :solid(index) { identical(result, @fields[index]) }
+  claim if stop is :filled(index) {
+    @filled[index] is some(form) and identical(result, form.field)
+  }
+
   match stop {
     :solid(index) => @fields[index]
     :filled(index) => {

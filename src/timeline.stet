@@ -19,6 +19,9 @@ pub type Stage =
   | melting(ends: Ends, step: Size, steps: Size)
 
 pub fn Stop.stage(self) -> Stage {
+  claim if self is :solid(index) { result == :solid(index) }
+  claim if self is :filled(index) { result == :filled(index) }
+
   match self {
     :solid(index) => :solid(index)
     :filled(index) => :filled(index)
