@@ -22,14 +22,21 @@ None.
 8. A filled form has its solid's counts and contains all of it. Every supplied solid is shown
    exactly, at the frame number that it has without the option.
 9. Without `--halfway`, no filled form is made or shown. With it, rules 1 to 6 cover every stretch.
+10. The film has exactly `--frames` frames, and nothing moves during a pause. Every shape that the
+    table names stays for `--pause` more frames, straight after its own.
 
 ## Other rules that a user would notice
 - A frame offends if its counts differ from those of the frame before it. So a tunnel that is shut
   from frame 10 to frame 14 lists frames 10 and 15. Such a frame's line gives just that difference,
   whatever happened at the checked moments before it.
-- Frames are numbered from 0. Legs share them equally, and the earlier legs get any left over. There
-  have to be at least as many frames as solids. A route's stretches share its leg's steps in the
-  same way.
+- Frames are numbered from 0. Legs share equally those that the supplied solids' pauses leave, and
+  the earlier legs get any left over. There have to be enough for each solid and its pause. A
+  route's stretches share its leg's steps in the same way.
+- A filled form's pause comes out of its own leg's steps, so that rule 8 holds. A route that this
+  leaves without a step for each stretch is skipped, and the run isn't refused.
+- A paused frame never offends, since there's no checked moment before it. A solid gets one `Note:`
+  at most, however long it stays.
+- Where the timeline is so crowded that a filled form's dots overlap, they make one hollow bar.
 - A blend starts and ends slowly.
 - A voxel is solid if its center is inside. If a wall passes between two neighbors' centers, the
   nearer one is solid too. A voxel is coat if it isn't solid, and the shape is within one voxel of
