@@ -3,7 +3,7 @@ import ./alignment { Alignment, as_supplied }
 import ./morph { Morph }
 import ./routes { Leg, Route }
 import ./search { Search, Tries }
-import ./timeline { FrameCount, Stage, Stop }
+import ./timeline { FrameCount, Pause, Stage, Stop }
 import ./topology { Counts }
 
 pub data Frame {
@@ -34,68 +34,86 @@ spec fn shows(frames: [Frame], first: Int, search: Search) -> Bool {
     }
 }
 
-spec fn shows_route(frames: [Frame], first: Int, route: Route, steps: Int) -> Bool {
+// Whether the `pause` frames after `first` repeat it, with no checked moment between them.
+spec fn stays(frames: [Frame], first: Int, pause: Pause) -> Bool {
+  0 <= first and first + pause < frames.size and every at in first + 1..=first + pause {
+    frames[at].stage == frames[first].stage
+      and identical(frames[at].alignment, frames[first].alignment)
+      and frames[at].counts == frames[first].counts
+      and frames[at].between.is_empty()
+  }
+}
+
+spec fn shows_after_pause(frames: [Frame], first: Int, search: Search, pause: Pause) -> Bool {
+  stays(frames, first, pause) and shows(frames, first + pause, search)
+}
+
+spec fn shows_route(frames: [Frame], first: Int, route: Route, span: Int, pause: Pause) -> Bool {
   every at, found in route.searches {
-    shows(frames, first + timeline.start(at, route.searches.size, steps), found)
+    shows_after_pause(frames, first + timeline.start(at, route.searches.size, span), found, pause)
   }
 }
 
 // Every leg starts and ends on a supplied solid, so the best of each makes the best of the whole.
-pub fn plan(morph: Morph, frame_count: FrameCount, tries: Tries) -> Film {
-  require 2 <= morph.fields.size <= frame_count
+pub fn plan(morph: Morph, frame_count: FrameCount, tries: Tries, pause: Pause = 0) -> Film {
+  require morph.fields.size >= 2 and morph.fields.size * (pause + 1) <= frame_count
   claim result.frames.size == frame_count
   claim result.frames[0].stage == :solid(0)
   claim result.frames[frame_count - 1].stage == :solid(morph.fields.size - 1)
 
-  // Every supplied solid has a frame, whose number doesn't depend on the routes.
+  // Every supplied solid has a frame and a pause, whose numbers don't depend on the routes.
   claim every index in 0..morph.fields.size {
-    number = timeline.start(index, morph.fields.size - 1, frame_count - 1)
-    0 <= number < frame_count and result.frames[number].stage == :solid(index)
+    number = timeline.start(index, morph.fields.size - 1, frame_count - 1 - pause)
+    stays(result.frames, number, pause) and result.frames[number].stage == :solid(index)
   }
 
   // Each frame's counts are those of its own shape, on the morph's one grid.
   claim every frame in result.frames { frame.counts == morph.counts(frame.stage, frame.alignment) }
 
-  // Each leg has its share of the steps, and is shown by the route that was kept for it.
+  // Each leg has its share of the frames, and is shown by the route that was kept for it.
   claim result.legs.size == morph.fields.size - 1
   claim every index, leg in result.legs {
-    steps = timeline.share(index, result.legs.size, frame_count - 1)
-    leg.has_best_route(morph, index, steps, tries)
+    span = timeline.share(index, result.legs.size, frame_count - 1 - pause)
+    leg.has_best_route(morph, index, span, tries, pause)
       and shows_route(
         result.frames,
-        timeline.start(index, result.legs.size, frame_count - 1),
+        timeline.start(index, result.legs.size, frame_count - 1 - pause),
         leg.kept,
-        steps,
+        span,
+        pause,
       )
   }
 
-  (leg_count, steps) = (morph.fields.size - 1, frame_count - 1)
+  // The last solid's pause is in no leg.
+  (leg_count, span) = (morph.fields.size - 1, frame_count - 1 - pause)
   legs = List.filled_by(leg_count, leg => {
-    routes.choose(morph, leg, timeline.share(leg, leg_count, steps), tries)
+    routes.choose(morph, leg, timeline.share(leg, leg_count, span), tries, pause)
   })
 
   prove every index, leg in legs {
-    leg.kept.crosses(morph, index, timeline.share(index, leg_count, steps), tries)
+    leg.kept.crosses(morph, index, timeline.share(index, leg_count, span), tries, pause)
   }
 
   counts = legs[0].kept.searches[0].moments[0]
   var frames: List<Frame> = [Frame { stage: :solid(0), alignment: as_supplied, counts }]
   for index, leg in legs {
-    invariant frames.size == 1 + timeline.start(index, leg_count, steps)
+    invariant frames.size == 1 + timeline.start(index, leg_count, span)
     invariant frames[0].stage == :solid(0) and ends_on(frames, morph, :solid(index))
     invariant are_counted(frames, morph)
     invariant every done in 0..index {
       shows_route(
         frames,
-        timeline.start(done, leg_count, steps),
+        timeline.start(done, leg_count, span),
         legs[done].kept,
-        timeline.share(done, leg_count, steps),
+        timeline.share(done, leg_count, span),
+        pause,
       )
     }
 
-    add_route(edit frames, leg.kept, morph, timeline.share(index, leg_count, steps), tries)
+    add_route(edit frames, leg.kept, morph, timeline.share(index, leg_count, span), tries, pause)
   }
 
+  add_pause(edit frames, pause)
   Film { legs, frames }
 }
 
@@ -109,29 +127,48 @@ spec fn ends_on(frames: [Frame], morph: Morph, stop: Stop) -> Bool {
     and frames[frames.size - 1].counts == morph.counts(stop.stage(), as_supplied)
 }
 
-// All but `frames` and `route` are only for the proof.
-fn add_route(edit frames: List<Frame>, route: Route, morph: Morph, _steps: Size, _tries: Tries) {
-  proved require route.has_every_stretch(morph, _steps, _tries)
+// All but `frames`, `route` and `pause` are only for the proof.
+fn add_route(
+  edit frames: List<Frame>,
+  route: Route,
+  morph: Morph,
+  _span: Size,
+  _tries: Tries,
+  pause: Pause,
+) {
+  proved require route.has_every_stretch(morph, _span, _tries, pause)
   proved require ends_on(frames, morph, route.stops[0]) and are_counted(frames, morph)
-  claim frames.size == old frames.size + _steps and identical(frames[..old frames.size], old frames)
+  claim frames.size == old frames.size + _span and identical(frames[..old frames.size], old frames)
   claim ends_on(frames, morph, route.stops[route.searches.size]) and are_counted(frames, morph)
-  claim shows_route(frames, old frames.size - 1, route, _steps)
+  claim shows_route(frames, old frames.size - 1, route, _span, pause)
 
   spec before = frames
   for at, found in route.searches {
-    invariant frames.size == before.size + timeline.start(at, route.searches.size, _steps)
+    invariant frames.size == before.size + timeline.start(at, route.searches.size, _span)
     invariant frames.size >= before.size and identical(frames[..before.size], before)
     invariant ends_on(frames, morph, route.stops[at]) and are_counted(frames, morph)
     invariant every done in 0..at {
-      shows(
+      shows_after_pause(
         frames,
-        before.size - 1 + timeline.start(done, route.searches.size, _steps),
+        before.size - 1 + timeline.start(done, route.searches.size, _span),
         route.searches[done],
+        pause,
       )
     }
 
+    add_pause(edit frames, pause)
     add_stretch(edit frames, found, morph)
   }
+}
+
+// Repeats the last frame, but not the checked moments that led up to it.
+fn add_pause(edit frames: List<Frame>, pause: Pause) {
+  proved require frames.size > 0
+  claim frames.size == old frames.size + pause and identical(frames[..old frames.size], old frames)
+  claim stays(frames, old frames.size - 1, pause)
+
+  paused = Frame { ..frames[frames.size - 1], between: [] }
+  frames.grow_by(pause, paused)
 }
 
 // Adds a frame for each step of a search's best attempt.

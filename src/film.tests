@@ -57,3 +57,40 @@ test "a filled form has a frame on each route that it's on, and the solids keep 
     :solid(2),
   ]
 }
+
+test "each solid stays for the pause, and the legs share the steps that are left" {
+  expect plan(morph_of([ball, ball, ball]), 9, 1, pause: 1).frames.map(frame => frame.stage) == [
+    :solid(0),
+    :solid(0),
+    :melting(straight(0), 1, 3),
+    :melting(straight(0), 2, 3),
+    :solid(1),
+    :solid(1),
+    :melting(straight(1), 1, 2),
+    :solid(2),
+    :solid(2),
+  ]
+}
+
+test "a filled form's pause comes out of its own leg, so the solids keep their frames" {
+  var morph = morph_of(["add ball radius 1.4", mug, "add ball radius 1.3"], 24)
+  morph.add_filled_forms()
+
+  // The second leg is a frame too short for the filled mug and its pause.
+  expect plan(morph, 9, 1, pause: 1).frames.map(frame => frame.stage) == [
+    :solid(0),
+    :solid(0),
+    :filled(1),
+    :filled(1),
+    :solid(1),
+    :solid(1),
+    :melting(straight(1), 1, 2),
+    :solid(2),
+    :solid(2),
+  ]
+}
+
+test "a tear just before a pause offends once" {
+  film = plan(morph_of([ball, ball, "{ball} at 4 0 0"], 12), 9, 1, pause: 2)
+  expect verdict.judge(film.frames) == :torn([6])
+}

@@ -1,7 +1,7 @@
 // Tries a leg by way of its solids' filled forms, and keeps the route whose counts change least.
 import ./morph { Morph }
 import ./search { Search, Tries }
-import ./timeline { Ends, Stop }
+import ./timeline { Ends, Pause, Stop }
 
 // There's a search for the stretch from each stop to the next.
 pub data Route { stops: List<Stop>, searches: List<Search> }
@@ -12,23 +12,36 @@ pub fn Route.changes(self) -> Int {
   @searches.sum(found => found.best.changes)
 }
 
-// Whether each stretch has its share of the steps, and is searched as any other is, with all of the
-// tries to itself.
-pub spec fn Route.has_every_stretch(self, morph: Morph, steps: Size, tries: Tries) -> Bool {
-  1 <= @searches.size <= steps
+// Whether each stretch's steps are its share of the span, less a pause, and it's searched as any
+// other is, with all of the tries to itself.
+pub spec fn Route.has_every_stretch(
+  self,
+  morph: Morph,
+  span: Size,
+  tries: Tries,
+  pause: Pause,
+) -> Bool {
+  1 <= @searches.size <= span
     and @stops.size == @searches.size + 1
     and every at, found in @searches {
       found.stretch.ends.from == @stops[at]
         and found.stretch.ends.to == @stops[at + 1]
-        and found.stretch.steps == timeline.share(at, @searches.size, steps)
+        and found.stretch.steps == timeline.share(at, @searches.size, span) - pause
         and identical(found, search.align(morph, found.stretch.ends, found.stretch.steps, tries))
         and found.has_best_attempt(morph)
     }
 }
 
 // Whether it also runs from a leg's first solid to its second.
-pub spec fn Route.crosses(self, morph: Morph, leg: Size, steps: Size, tries: Tries) -> Bool {
-  @has_every_stretch(morph, steps, tries)
+pub spec fn Route.crosses(
+  self,
+  morph: Morph,
+  leg: Size,
+  span: Size,
+  tries: Tries,
+  pause: Pause,
+) -> Bool {
+  @has_every_stretch(morph, span, tries, pause)
     and @stops[0] == :solid(leg)
     and @stops[@searches.size] is :solid(last)
     and last == leg + 1
@@ -37,21 +50,28 @@ pub spec fn Route.crosses(self, morph: Morph, leg: Size, steps: Size, tries: Tri
 // Of equally good routes, the one that's kept is the earliest.
 pub data Leg { tried: List<Route>, kept: Route }
 
-pub spec fn Leg.has_best_route(self, morph: Morph, leg: Size, steps: Size, tries: Tries) -> Bool {
-  @kept.crosses(morph, leg, steps, tries)
+pub spec fn Leg.has_best_route(
+  self,
+  morph: Morph,
+  leg: Size,
+  span: Size,
+  tries: Tries,
+  pause: Pause,
+) -> Bool {
+  @kept.crosses(morph, leg, span, tries, pause)
     and any route in @tried { identical(route, @kept) }
     and every route in @tried {
-      route.crosses(morph, leg, steps, tries) and @kept.changes() <= route.changes()
+      route.crosses(morph, leg, span, tries, pause) and @kept.changes() <= route.changes()
     }
 }
 
 // With no filled forms, only the straight route is tried.
-pub fn choose(morph: Morph, leg: Size, steps: Size, tries: Tries) -> Leg {
-  require steps > 0
-  claim result.has_best_route(morph, leg, steps, tries)
+pub fn choose(morph: Morph, leg: Size, span: Size, tries: Tries, pause: Pause = 0) -> Leg {
+  require span > pause
+  claim result.has_best_route(morph, leg, span, tries, pause)
 
   // The leg is never worse than it would be straight, even if that route wasn't tried.
-  claim if search.align(morph, timeline.straight(leg), steps, tries) returns straight {
+  claim if search.align(morph, timeline.straight(leg), span - pause, tries) returns straight {
     result.kept.changes() <= straight.best.changes
   }
 
@@ -61,20 +81,20 @@ pub fn choose(morph: Morph, leg: Size, steps: Size, tries: Tries) -> Leg {
 
   var tried = List<Route>()
   for stops in detours(leg) {
-    invariant every route in tried { route.crosses(morph, leg, steps, tries) }
+    invariant every route in tried { route.crosses(morph, leg, span, tries, pause) }
     invariant if morph.filled.all(form => form is none) { tried.is_empty() }
 
-    if is_skipped(morph, stops, steps) { continue }
-    route = follow(morph, stops, steps, tries)
+    if is_skipped(morph, stops, span, pause) { continue }
+    route = follow(morph, stops, span, tries, pause)
     tried.push(route)
-    prove route.crosses(morph, leg, steps, tries)
+    prove route.crosses(morph, leg, span, tries, pause)
     if route.changes() <= route.forced_changes() {
       prove route.changes() <= search.least_changes(morph, timeline.straight(leg))
       return keep_best(tried)
     }
   }
 
-  route = follow(morph, [:solid(leg), :solid(leg + 1)], steps, tries)
+  route = follow(morph, [:solid(leg), :solid(leg + 1)], span, tries, pause)
   tried.push(route)
   keep_best(tried)
 }
@@ -98,9 +118,9 @@ fn keep_best(take tried: List<Route>) -> Leg {
   Leg { tried, kept }
 }
 
-fn is_skipped(morph: Morph, stops: [Stop], steps: Size) -> Bool {
+fn is_skipped(morph: Morph, stops: [Stop], span: Size, pause: Pause) -> Bool {
   stops.any(stop => stop is :filled(index) and morph.filled[index] is none)
-    or stops.size - 1 > steps
+    or (stops.size - 1) * (pause + 1) > span
     or stretches(stops).any(ends => morph.has_same_voxels(ends))
 }
 
@@ -108,13 +128,13 @@ fn stretches(stops: [Stop]) -> List<Ends> {
   List.filled_by(stops.size - 1, at => Ends { from: stops[at], to: stops[at + 1] })
 }
 
-fn follow(morph: Morph, stops: [Stop], steps: Size, tries: Tries) -> Route {
-  proved require 1 <= stops.size - 1 <= steps
-  claim result.stops == stops and result.has_every_stretch(morph, steps, tries)
+fn follow(morph: Morph, stops: [Stop], span: Size, tries: Tries, pause: Pause) -> Route {
+  proved require stops.size >= 2 and (stops.size - 1) * (pause + 1) <= span
+  claim result.stops == stops and result.has_every_stretch(morph, span, tries, pause)
 
   all = stretches(stops)
   searches = List.filled_by(all.size, at => {
-    search.align(morph, all[at], timeline.share(at, all.size, steps), tries)
+    search.align(morph, all[at], timeline.share(at, all.size, span) - pause, tries)
   })
 
   Route { stops, searches }

@@ -6,10 +6,10 @@ const vase = "{ball}; carve ball radius 0.6; carve cylinder at 0 0 1 radius 0.45
 const urn =
   "add ball radius 1.1; carve ball radius 0.7; carve cylinder at 0 0 1 radius 0.5 height 2"
 
-fn chosen(from: Str, to: Str, steps: Size) -> Leg {
+fn chosen(from: Str, to: Str, span: Size, pause: Pause = 0) -> Leg {
   var morph = morph_of([from, to], 24)
   morph.add_filled_forms()
-  choose(morph, 0, steps, 1)
+  choose(morph, 0, span, 1, pause)
 }
 
 // Returns the filled forms that each route went by way of.
@@ -49,4 +49,16 @@ test "a route is skipped if two shapes in a row have the same voxels, unless it'
 test "the stretches share the steps, and the earlier get any left over" {
   (steps, shares) = each((3, [1, 1, 1]), (7, [3, 2, 2]), (8, [3, 3, 2]))
   expect chosen(vase, urn, steps).tried[0].searches.map(found => found.stretch.steps) == shares
+}
+
+test "a route is skipped unless each stretch has room for a pause and a step" {
+  (span, routes) = each((3, 1), (5, 1), (6, 3), (8, 3), (9, 4))
+  expect chosen(vase, urn, span, pause: 2).tried.size == routes
+}
+
+test "the stretches share the steps that the pauses leave" {
+  steps = chosen(vase, urn, 13, pause: 2).tried
+    .map(route => { route.searches.map(found => found.stretch.steps) })
+
+  expect steps == [[3, 2, 2], [5, 4], [5, 4], [11]]
 }

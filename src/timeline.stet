@@ -1,8 +1,14 @@
 // Shares the frames out among a scene's solids. A leg is the melt from one solid to the next.
 // It's made of stretches, each of which is one blend, and it has several if it goes by way of a
 // filled form.
+//
+// The span of a leg or a stretch is how far it is from the first frame of the shape that starts it
+// to the first frame of the one that ends it. A stretch's span is a pause, and then its steps.
 
 pub type FrameCount = Int where 2 <= it <= 10_000
+
+// How many more frames a shape stays for, after its own.
+pub type Pause = Int where 0 <= it <= 1000
 
 // A shape that a stretch can start or end on: a solid as it was supplied, or its filled form.
 pub type Stop = solid(index: Size) | filled(index: Size)
@@ -28,17 +34,17 @@ pub fn Stop.stage(self) -> Stage {
   }
 }
 
-// Returns how many steps one of several parts takes. The earlier parts get any that are left over.
-pub fn share(part: Size, parts: Size, steps: Size) -> Size {
+// Returns how much of a span one of its parts takes. The earlier parts get any that's left over.
+pub fn share(part: Size, parts: Size, span: Size) -> Size {
   require parts > 0
-  claim result == start(part + 1, parts, steps) - start(part, parts, steps)
+  claim result == start(part + 1, parts, span) - start(part, parts, span)
 
-  steps / parts + Int(part < steps % parts)
+  span / parts + Int(part < span % parts)
 }
 
-// How many steps come before a part. For a leg, that's the number of its first solid's frame.
-pub spec fn start(part: Int, parts: Int, steps: Int) -> Int {
-  if parts <= 0 { 0 } else { part * (steps / parts) + min(part, steps % parts) }
+// How much of a span comes before a part. For a leg, that's the number of its first frame.
+pub spec fn start(part: Int, parts: Int, span: Int) -> Int {
+  if parts <= 0 { 0 } else { part * (span / parts) + min(part, span % parts) }
 }
 
 // The moments at which a stretch is counted, which are numbered from 0. Each step is cut into
