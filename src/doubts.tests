@@ -29,3 +29,9 @@ test "a filled form raises no doubt, even if the grid misses a hole in it" {
   expect find(morph, best)
     == [Doubt { solid: 0, finer: Counts { pieces: 1, tunnels: 1, cavities: 0 } }]
 }
+
+test "a solid raises its doubt once, however long it stays" {
+  pierced = "{ball}; carve cylinder radius 0.15 height 3"
+  morph = morph_of([pierced, pierced], 12)
+  expect find(morph, film.plan(morph, 6, 1, pause: 2)).map(doubt => doubt.solid) == [0, 1]
+}
