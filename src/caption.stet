@@ -55,10 +55,12 @@ fn add_timeline(edit picture: Picture, frames: [Frame], number: Size) {
   Pen { color: faint, width: 0.003 }.line(edit picture, places[0], places[frames.size - 1])
 
   // These come first, so that on a crowded timeline they don't hollow out a solid's dot.
-  for at, frame in frames {
-    if frame.stage is :filled(_) {
-      Pen { color: faint, width: 0.014 }.line(edit picture, places[at], places[at])
-      Pen { color: backdrop, width: 0.008 }.line(edit picture, places[at], places[at])
+  for alike in List.filled_by(frames.size, at => at).chunks_by(at => frames[at].stage) {
+    if frames[alike[0]].stage is not :filled(_) { continue }
+
+    // All of a pause's rims come before its hollows, which they would otherwise paint over.
+    for layer in [Pen { color: faint, width: 0.014 }, Pen { color: backdrop, width: 0.008 }] {
+      for at in alike { layer.line(edit picture, places[at], places[at]) }
     }
   }
 

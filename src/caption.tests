@@ -85,3 +85,30 @@ test "a supplied solid is a gray dot, and a filled form is a hollow one" {
     expect pixels[488 * 512 + x].r.is_near(if has_middle { faint.r } else { backdrop.r }, 0.15)
   }
 }
+
+// Returns the timeline of 200 frames, which are 2 pixels apart. These stages start at frame 100.
+fn crowded(stages: [Stage]) -> List<Rgb> {
+  counts = Counts { pieces: 1, tunnels: 0, cavities: 0 }
+  frames = List.filled_by(200, at => Frame {
+    stage: stages.get(at - 100) else :melting(straight(0), 1, 2),
+    alignment: alignment.as_supplied,
+    counts,
+  })
+
+  add(Picture { side: 512, pixels: List.filled(512 * 512, backdrop) }, frames, 0).pixels
+}
+
+test "on a crowded timeline, a solid's pause is a gray bar, and a filled form's is hollow" {
+  (stage, middle) = each((Stage.solid(1), faint), (Stage.filled(1), backdrop))
+  pixels = crowded(List.filled(21, stage))
+  for x in 257..300 {
+    // A hollow's smooth edge covers up to 9% of a pixel in row 486.
+    expect pixels[486 * 512 + x].r <= faint.mix(middle, 0.09).r + 1e-6
+    expect pixels[488 * 512 + x].r.is_near(middle.r, 0.15)
+  }
+}
+
+test "on a crowded timeline, a filled form's dot is drawn over that of the one before" {
+  // The second dot is at x = 259, and its rim crosses the middle of the first.
+  expect crowded([:filled(0), :filled(1)])[488 * 512 + 256].r.is_near(faint.r, 0.05)
+}
