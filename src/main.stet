@@ -28,6 +28,7 @@ data Options {
   scene: cli.File,
   folder: cli.File,
   frames: timeline.FrameCount = 48,  // how many frames to make
+  pause: timeline.Pause = 0,         // how many of them each shape stays for, after its own
   halfway: Bool,                     // try going by way of the solids with their carves filled in
   grid: GridSize = 64,               // voxels along the largest solid's longest side
   tries: search.Tries = 100,         // the most alignments to try from each shape to the next
@@ -42,6 +43,7 @@ Options is cli.Cli {
   scene as "SCENE",
   folder as "FOLDER",
   frames as "--frames N",
+  pause as "--pause N",
   halfway as "--halfway",
   grid as "--grid N",
   tries as "--tries N",
@@ -62,8 +64,10 @@ fn read_scene(path: Path) -> scene.Solids {
 }
 
 fn measure(solids: scene.Solids, options: Options) -> Morph {
-  if options.frames < solids.size {
-    fail Failure.bad_scene("each solid needs a frame, so --frames must be at least {solids.size}")
+  least = solids.size * (options.pause + 1)
+  if options.frames < least {
+    needed = if options.pause == 0 { "a frame" } else { "{options.pause + 1} frames" }
+    fail Failure.bad_scene("each solid needs {needed}, so --frames must be at least {least}")
   }
 
   var morph = Morph(solids, options.grid) catch empty {
@@ -141,9 +145,10 @@ fn run(options: Options) {
   // There's one film, of the scene's own solids, and made as the options ask.
   claim film.plan.calls.size <= 1
   claim before Morph.new(_, voxels) { voxels == options.grid }
-  claim before film.plan(morph, frame_count, tries) {
+  claim before film.plan(morph, frame_count, tries, pause) {
     frame_count == options.frames
       and tries == options.tries
+      and pause == options.pause
       and any scene.parse(_) returned solids {
         morph.fields.size == solids.size
           and every index, solid in solids { identical(morph.fields[index].solid, solid) }
@@ -151,10 +156,12 @@ fn run(options: Options) {
   }
 
   // Only the option gives it filled forms.
-  claim before film.plan(morph, _, _) { options.halfway or morph.filled.all(form => form is none) }
+  claim before film.plan(morph, _, _, _) {
+    options.halfway or morph.filled.all(form => form is none)
+  }
 
   // Each one has its solid's counts, and contains all of it.
-  claim before film.plan(morph, _, _) {
+  claim before film.plan(morph, _, _, _) {
     morph.filled.size == morph.fields.size and every index, filled in morph.filled {
       if filled is some(form) { form.fills(morph.fields[index], morph.spacing) }
     }
@@ -162,14 +169,14 @@ fn run(options: Options) {
 
   // Its frames are the ones that are saved.
   claim before save_pictures(morph, frames, asked) {
-    identical(asked, options) and any film.plan(planned, _, _) returned best {
+    identical(asked, options) and any film.plan(planned, _, _, _) returned best {
       identical(planned, morph) and identical(best.frames, frames)
     }
   }
 
   // It's also the one that's reported, once they're all saved.
   claim before report.text(_, _, reported, _) {
-    any film.plan(_, _, _) returned best { identical(best, reported) }
+    any film.plan(_, _, _, _) returned best { identical(best, reported) }
   }
 
   claim before io.write_stdout(_) { save_pictures returned _ }
@@ -179,7 +186,7 @@ fn run(options: Options) {
 
   solids = read_scene(options.scene.path())
   morph = measure(solids, options)
-  best = film.plan(morph, options.frames, options.tries)
+  best = film.plan(morph, options.frames, options.tries, options.pause)
   names = solids.map(solid => printf.replace_control_chars(solid.name))
   {
     save_pictures(morph, best.frames, options)

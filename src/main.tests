@@ -791,3 +791,171 @@ test "a filled form that's on no winning route leaves the pictures as they were"
     expect List.filled_by(3, number => saved_frame(number)) == before
   })
 }
+
+const ball_and_can = "solid ball; {ball}; solid can; add cylinder radius 0.8 height 2.2"
+const three_solids = "{ball_and_can}; solid pea; add ball radius 0.6"
+const ball_and_doughnut = "solid ball; {ball}; solid doughnut; add ring radius 1.15 tube 0.45"
+
+test "the first solid and the last both stay for the pause" with scenarios {
+  stdout = """
+    ball into can: as supplied
+
+    frame  pieces  tunnels  cavities
+        0       1        0         0  ball
+        1       1        0         0  ball
+        2       1        0         0  ball
+        3       1        0         0
+        4       1        0         0
+        5       1        0         0  can
+        6       1        0         0  can
+        7       1        0         0  can
+
+    Tear-free: all 8 frames have 1 piece, 0 tunnels and 0 cavities.
+
+    """
+  expect_report(ball_and_can, "--frames 8 --pause 2 --grid 24 --tries 1", stdout)
+}
+
+test "the legs share the frames that the pauses leave" with scenarios {
+  stdout = """
+    ball into can: as supplied
+    can into pea: as supplied
+
+    frame  pieces  tunnels  cavities
+        0       1        0         0  ball
+        1       1        0         0  ball
+        2       1        0         0  ball
+        3       1        0         0
+        4       1        0         0
+        5       1        0         0
+        6       1        0         0  can
+        7       1        0         0  can
+        8       1        0         0  can
+        9       1        0         0
+       10       1        0         0
+       11       1        0         0  pea
+       12       1        0         0  pea
+       13       1        0         0  pea
+
+    Tear-free: all 14 frames have 1 piece, 0 tunnels and 0 cavities.
+
+    """
+  expect_report(three_solids, "--frames 14 --pause 2 --grid 24 --tries 1", stdout)
+}
+
+test "an offending frame's number counts the paused frames before it" with scenarios {
+  stdout = """
+    ball into doughnut: as supplied
+
+    frame  pieces  tunnels  cavities
+        0       1        0         0  ball
+        1       1        0         0  ball
+        2       1        0         0  ball
+        3       1        0         0  ball
+        4       1        0         0
+        5       1        0         0
+        6       1        0         0
+        7       1        0         0
+        8       1        1         0
+        9       1        1         0
+       10       1        1         0  doughnut
+       11       1        1         0  doughnut
+       12       1        1         0  doughnut
+       13       1        1         0  doughnut
+
+    Not tear-free. Offending frames: 8
+      frame 8: tunnels go from 0 to 1
+
+    """
+  expect_report(ball_and_doughnut, "--frames 14 --pause 3 --grid 24 --tries 1", stdout)
+}
+
+test "the pauses may leave a melt just one step" with scenarios {
+  stdout = """
+    ball into doughnut: as supplied
+
+    frame  pieces  tunnels  cavities
+        0       1        0         0  ball
+        1       1        0         0  ball
+        2       1        0         0  ball
+        3       1        1         0  doughnut
+        4       1        1         0  doughnut
+        5       1        1         0  doughnut
+
+    Not tear-free. Offending frames: 3
+      frame 3: tunnels go from 0 to 1
+
+    """
+  expect_report(ball_and_doughnut, "--frames 6 --pause 2 --grid 24 --tries 1", stdout)
+}
+
+test "a filled form stays for the pause too" with scenarios {
+  set_time_limit(240s)
+  stdout = """
+    doughnut into mug: by way of filled mug (1 route tried; 0 changes)
+      filled mug is mug without line 6
+      doughnut into filled mug: hole on hole (3 alignments tried; 0 changes, against 2 as supplied)
+      filled mug into mug: as supplied
+
+    frame  pieces  tunnels  cavities
+        0       1        1         0  doughnut
+        1       1        1         0  doughnut
+        2       1        1         0  doughnut
+        3       1        1         0
+        4       1        1         0
+        5       1        1         0  filled mug
+        6       1        1         0  filled mug
+        7       1        1         0  filled mug
+        8       1        1         0
+        9       1        1         0  mug
+       10       1        1         0  mug
+       11       1        1         0  mug
+
+    Tear-free: all 12 frames have 1 piece, 1 tunnel and 0 cavities.
+
+    """
+  expect_report("{plain_doughnut}; {thin_mug}", "--halfway --frames 12 --pause 2 --grid 48", stdout)
+}
+
+test "a pause of 0 adds no frames" with scenarios {
+  stdout = """
+    ball into can: as supplied
+
+    frame  pieces  tunnels  cavities
+        0       1        0         0  ball
+        1       1        0         0
+        2       1        0         0
+        3       1        0         0  can
+
+    Tear-free: all 4 frames have 1 piece, 0 tunnels and 0 cavities.
+
+    """
+  expect_report(ball_and_can, "--frames 4 --pause 0 --grid 24 --tries 1", stdout)
+}
+
+test "too few frames for the pauses is refused, and the folder is left alone" with scenarios {
+  (options, message) = each(
+    ("--frames 8 --pause 2", "3 frames, so --frames must be at least 9"),
+    ("--frames 5 --pause 1", "2 frames, so --frames must be at least 6"),
+    ("--frames 2 --pause 0", "a frame, so --frames must be at least 3"),
+    ("--pause 1000", "1001 frames, so --frames must be at least 3003"),
+  )
+
+  with_scene(three_solids.replace("; ", "\n"), () => {
+    write_file("out/frame-0000.ppm", "earlier")
+    expect run_command("in out {options} --grid 24 --tries 1 --size 64")
+      == CommandResult { exit_code: 1, stderr: "melt: each solid needs {message}\n" }
+    expect read_file("out/frame-0000.ppm") == "earlier"
+  })
+}
+
+test "a pause that's out of range is a wrong option, and --help has the range too" with scenarios {
+  pause = each(1001, -1)
+  with_scene(ball_and_can.replace("; ", "\n"), () => {
+    ran = run_command("in out --frames 4000 --pause {pause} --grid 24 --tries 1 --size 64")
+    expect (ran.exit_code, ran.stdout) == (2, "") and ran.stderr.contains("0 to 1000")
+
+    help = run_command("--help").stdout
+    expect help.lines().any(line => line.starts_with("  --pause N") and line.contains("0 to 1000"))
+  })
+}
