@@ -1,5 +1,5 @@
-// Compares --halfway with a plain version. That edits the scene's text to make a filled form, and
-// melts each stretch as a leg between two supplied solids.
+// Compares --halfway and --pause with a plain version. That edits the scene's text to make a filled
+// form, and melts each stretch as a leg between two supplied solids.
 import random { Rng }
 import ./alignment { as_supplied }
 import ./checked_moments { Run, changes, plain_search }
@@ -59,42 +59,51 @@ fn row(frame: Int, counts: Counts, name: Str) -> Text {
   "{frame} {counts.pieces} {counts.tunnels} {counts.cavities} {name}".trim()
 }
 
-fn plain_route(forms: [Form], first: Int, last: Int, tries: Int) -> Account {
+// Returns the rows of a shape that's reached at this frame.
+fn Form.rows(self, frame: Int, pause: Int) -> List<Text> {
+  counts = @counts()
+  List.filled_by(1 + pause, later => row(frame + later, counts, @name))
+}
+
+// The melting starts from frame `first`, and the last form is reached at frame `last`.
+fn plain_route(forms: [Form], first: Int, last: Int, tries: Int, pause: Int) -> Account {
   var account = Account { lines: [], rows: [], offending: [], changes: 0 }, frame = first
+  var steps_left = last - first - pause * (forms.size - 2)
   for at in 1..forms.size {
-    steps = (last - frame).ceil_div(forms.size - at)
+    steps = steps_left.ceil_div(forms.size - at)
     (run, words) = plain_search(measured(forms[at - 1..at + 1]), 0, steps, tries)
     account.lines.push("{forms[at - 1].name} into {forms[at].name}: {words}")
     account.offending.append(run.offending_lines(frame))
     account.changes += changes(run.moments)
-    for step in 1..=steps {
-      name = if step == steps { forms[at].name[..] } else { "" }
-      account.rows.push(row(frame + step, run.moments[step * run.cuts], name))
+    for step in 1..steps {
+      account.rows.push(row(frame + step, run.moments[step * run.cuts], ""))
     }
 
-    frame += steps
+    account.rows.append(forms[at].rows(frame + steps, pause))
+    frame += steps + pause
+    steps_left -= steps
   }
 
   account
 }
 
-fn plain_leg(a: Form, b: Form, first: Int, last: Int, tries: Int) -> Account {
+fn plain_leg(a: Form, b: Form, first: Int, last: Int, tries: Int, pause: Int) -> Account {
   (filled_a, filled_b) = (a.filled(), b.filled())
   var ways = List<List<Form>>()
   if filled_a is some(one) and filled_b is some(other) { ways.push([a, one, other, b]) }
   if filled_b is some(form) { ways.push([a, form, b]) }
   if filled_a is some(form) { ways.push([a, form, b]) }
   ways.retain(way => {
-    way.size - 1 <= last - first
+    way.size - 1 <= last - first - pause * (way.size - 2)
       and not List.filled_by(way.size - 1, at => is_repeated(way[at], way[at + 1])).has(true)
   })
 
-  if ways.is_empty() { return plain_route([a, b], first, last, tries) }
+  if ways.is_empty() { return plain_route([a, b], first, last, tries, pause) }
   ways.push([a, b])
 
-  var best = plain_route(ways[0], first, last, tries), winner = 0, tried = 1
+  var best = plain_route(ways[0], first, last, tries, pause), winner = 0, tried = 1
   while tried < ways.size and best.changes > changes([a.counts(), b.counts()]) {
-    account = plain_route(ways[tried], first, last, tries)
+    account = plain_route(ways[tried], first, last, tries, pause)
     if account.changes < best.changes { (best, winner) = (account, tried) }
     tried += 1
   }
@@ -132,33 +141,50 @@ fn random_forms(edit rng: Rng) -> List<Form> {
   [first, Form { name: "s1", parts: random_parts(edit rng), line: first.parts.size + 3 }]
 }
 
+fn expect_plain_report(forms: [Form], frames: Int, tries: Int, pause: Int) {
+  var morph = measured(forms)
+  morph.add_filled_forms()
+  text = report.text(["s0", "s1", "s2"], morph.filled, film.plan(morph, frames, tries, pause), [])
+  [legs, rows, verdict] = text.split_text("\n\n").list() else panic("a report has three parts")
+
+  end = Form { name: "s2", parts: [ruler], line: 0 }
+  middle = pause + (frames - 3 * pause) / 2
+  one = plain_leg(forms[0], forms[1], pause, middle, tries, pause)
+  other = plain_leg(forms[1], end, middle + pause, frames - 1 - pause, tries, pause)
+  expect legs == (one.lines + other.lines).join("\n")
+  expect rows.lines()[1..].map(line => line.words().list().join(" "))
+    == forms[0].rows(0, pause) + one.rows + other.rows
+  expect verdict.lines()[1..].join("\n") == (one.offending + other.offending).join("\n")
+}
+
 test "a random morph's routes, table and verdict are those of the plain version" {
   set_time_limit(120s)
   var rng = random.new(each(0..60))
   forms = random_forms(edit rng)
   (frames, tries) = ([3, 4, 6, 9, 16][rng.below(5)], 1 + rng.below(3))
-  var morph = measured(forms)
-  morph.add_filled_forms()
-  text = report.text(["s0", "s1", "s2"], morph.filled, film.plan(morph, frames, tries), [])
-  [legs, rows, verdict] = text.split_text("\n\n").list() else panic("a report has three parts")
+  expect_plain_report(forms, frames, tries, pause: 0)
+}
 
-  end = Form { name: "s2", parts: [ruler], line: 0 }
-  one = plain_leg(forms[0], forms[1], 0, frames / 2, tries)
-  other = plain_leg(forms[1], end, frames / 2, frames - 1, tries)
-  expect legs == (one.lines + other.lines).join("\n")
-  expect rows.lines()[1..].map(line => line.words().list().join(" "))
-    == [row(0, forms[0].counts(), "s0")] + one.rows + other.rows
-  expect verdict.lines()[1..].join("\n") == (one.offending + other.offending).join("\n")
+test "with a pause, a random morph's report is still that of the plain version" {
+  set_time_limit(120s)
+  var rng = random.new(each(300..350))
+  forms = random_forms(edit rng)
+  pause = 1 + rng.below(3)
+
+  // A leg may have room for neither filled form, or for one, or for both.
+  frames = 3 * (pause + 1) + rng.below(6 * (pause + 1))
+  expect_plain_report(forms, frames, 1 + rng.below(3), pause)
 }
 
 test "no leg of a random morph is worse than without the option, and no solid moves" {
   set_time_limit(120s)
   var rng = random.new(each(100..130))
   var morph = measured(random_forms(edit rng))
-  frames = 5 + rng.below(8)
-  without = film.plan(morph, frames, 2)
+  pause = each(0, 1)
+  frames = 5 + rng.below(8) + 3 * pause
+  without = film.plan(morph, frames, 2, pause)
   morph.add_filled_forms()
-  halfway = film.plan(morph, frames, 2)
+  halfway = film.plan(morph, frames, 2, pause)
 
   for at, leg in halfway.legs { expect leg.kept.changes() <= without.legs[at].kept.changes() }
   for at, frame in without.frames {

@@ -959,3 +959,22 @@ test "a pause that's out of range is a wrong option, and --help has the range to
     expect help.lines().any(line => line.starts_with("  --pause N") and line.contains("0 to 1000"))
   })
 }
+
+test "a paused frame's picture differs from the last only in its number and timeline"
+    with scenarios {
+  dented = "{ball}; carve ball radius 0.6 at 0 -1 0"
+  with_scene(scene_text([dented, "add ring at 1 0 0 radius 1 tube 0.45 axis y"]), () => {
+    stdout = run_command("in out --size 128 --grid 16 --frames 11 --pause 2 --halfway").stdout
+    expect stdout.contains("    4       1        0         0  filled s0\n")
+
+    for number in 1..11 {
+      (before, saved) = (saved_frame(number - 1), saved_frame(number))
+      is_paused = [1, 2, 5, 6, 9, 10].has(number)
+      expect (rows_of(saved, 12, 119) == rows_of(before, 12, 119)) == is_paused
+      expect rows_of(saved, 0, 12) != rows_of(before, 0, 12)
+      expect rows_of(saved, 119, 128) != rows_of(before, 119, 128)
+    }
+
+    expect read_file_bytes("out/frame-0011.ppm") is none
+  })
+}
