@@ -44,6 +44,14 @@ spec fn stays(frames: [Frame], first: Int, pause: Pause) -> Bool {
   }
 }
 
+// Whether each shape that's reached before frame `end` stays for the pause.
+spec fn shapes_stay(frames: [Frame], end: Int, pause: Pause) -> Bool {
+  end <= frames.size and every at in 0..end {
+    is_new = at == 0 or frames[at - 1].stage != frames[at].stage
+    if is_new and frames[at].stage is :solid(_) | :filled(_) { stays(frames, at, pause) }
+  }
+}
+
 spec fn shows_after_pause(frames: [Frame], first: Int, search: Search, pause: Pause) -> Bool {
   stays(frames, first, pause) and shows(frames, first + pause, search)
 }
@@ -66,6 +74,9 @@ pub fn plan(morph: Morph, frame_count: FrameCount, tries: Tries, pause: Pause = 
     number = timeline.start(index, morph.fields.size - 1, frame_count - 1 - pause)
     stays(result.frames, number, pause) and result.frames[number].stage == :solid(index)
   }
+
+  // Wherever a solid or a filled form comes on the screen, nothing moves until its pause is over.
+  claim shapes_stay(result.frames, frame_count, pause)
 
   // Each frame's counts are those of its own shape, on the morph's one grid.
   claim every frame in result.frames { frame.counts == morph.counts(frame.stage, frame.alignment) }
@@ -99,7 +110,7 @@ pub fn plan(morph: Morph, frame_count: FrameCount, tries: Tries, pause: Pause = 
   for index, leg in legs {
     invariant frames.size == 1 + timeline.start(index, leg_count, span)
     invariant frames[0].stage == :solid(0) and ends_on(frames, morph, :solid(index))
-    invariant are_counted(frames, morph)
+    invariant are_counted(frames, morph) and shapes_stay(frames, frames.size - 1, pause)
     invariant every done in 0..index {
       shows_route(
         frames,
@@ -138,6 +149,8 @@ fn add_route(
 ) {
   proved require route.has_every_stretch(morph, _span, _tries, pause)
   proved require ends_on(frames, morph, route.stops[0]) and are_counted(frames, morph)
+  proved require shapes_stay(frames, frames.size - 1, pause)
+  claim shapes_stay(frames, frames.size - 1, pause)
   claim frames.size == old frames.size + _span and identical(frames[..old frames.size], old frames)
   claim ends_on(frames, morph, route.stops[route.searches.size]) and are_counted(frames, morph)
   claim shows_route(frames, old frames.size - 1, route, _span, pause)
@@ -147,6 +160,7 @@ fn add_route(
     invariant frames.size == before.size + timeline.start(at, route.searches.size, _span)
     invariant frames.size >= before.size and identical(frames[..before.size], before)
     invariant ends_on(frames, morph, route.stops[at]) and are_counted(frames, morph)
+    invariant shapes_stay(frames, frames.size - 1, pause)
     invariant every done in 0..at {
       shows_after_pause(
         frames,
@@ -163,9 +177,9 @@ fn add_route(
 
 // Repeats the last frame, but not the checked moments that led up to it.
 fn add_pause(edit frames: List<Frame>, pause: Pause) {
-  proved require frames.size > 0
+  proved require frames.size > 0 and shapes_stay(frames, frames.size - 1, pause)
   claim frames.size == old frames.size + pause and identical(frames[..old frames.size], old frames)
-  claim stays(frames, old frames.size - 1, pause)
+  claim stays(frames, old frames.size - 1, pause) and shapes_stay(frames, frames.size, pause)
 
   paused = Frame { ..frames[frames.size - 1], between: [] }
   frames.grow_by(pause, paused)
