@@ -1,5 +1,5 @@
 #!/bin/sh
-# Runs the built program with the largest grid, and with the largest pictures.
+# Runs the built program with the largest grid, the largest pictures and the longest pause.
 set -eu
 
 cat > scene <<END
@@ -15,6 +15,11 @@ tail -n 1 report | grep -qx 'Tear-free: all 3 frames have 1 piece, 1 tunnel and 
 
 "$PROGRAM" scene out --grid 16 --frames 2 --size 4096 --tilt 0 > report
 [ "$(wc -c < out/frame-0001.ppm)" -eq $((17 + 4096 * 4096 * 3)) ]
+
+"$PROGRAM" scene out --grid 16 --frames 2003 --pause 1000 --size 64 --tilt 0 > report
+[ "$(grep -c ' 0  ring$' report)" -eq 1001 ]
+[ "$(grep -c ' 0  washer$' report)" -eq 1001 ]
+[ "$(ls out | wc -l)" -eq 2003 ]
 
 # The finer the grid, the more voxels lie along a sharp rim.
 cat > scene <<END

@@ -22,6 +22,11 @@ grep -qx 'doughnut into mug: by way of filled mug (1 route tried; 0 changes)' re
 grep -qx '   24       1        1         0  filled mug' report
 tail -n 1 report | grep -q '^Tear-free'
 
+"$PROGRAM" "$examples/doughnut-mug-alone.scene" alone --halfway --pause 4 --size 64 > report
+[ "$(grep ' 0  filled mug$' report | cut -c 4-5 | tr '\n' ' ')" = '22 23 24 25 26 ' ]
+tail -n 1 report | grep -q '^Tear-free: all 48 frames'
+[ "$(ls alone | wc -l)" -eq 48 ]
+
 # A straw's one carve makes its hole, so the option changes nothing.
 cat > scene <<END
 solid doughnut
