@@ -40,14 +40,26 @@ is a hollow one. **An earlier run's frame-NNNN.ppm files in the folder are remov
 | Option | Default | |
 |-|-|-|
 | `--frames N` | 48 | frames in all, from 2 to 10000 |
+| `--pause N` | 0 | how many of them each shape stays for after its own, from 0 to 1000 |
 | `--halfway` | off | try going by way of the solids with their carves filled in |
 | `--grid N` | 64 | voxels along the largest solid's longest side, from 8 to 256 |
 | `--tries N` | 100 | the most alignments to try from each shape to the next |
 | `--size N` | 512 | each picture's width and height, from 64 to 4096 |
 | `--turn DEGREES`, `--tilt DEGREES` | 15, 28 | how far the camera is around to the right, and looks down |
 
-It exits with 0 whether or not the morph tears, 1 for a mistake in the scene, 2 for a wrong option
-or a scene that can't be read, and 3 if the output can't be written.
+It exits with 0 whether or not the morph tears, 1 for a mistake in the scene or too few frames for
+it, 2 for a wrong option or a scene that can't be read, and 3 if the output can't be written.
+
+## Pausing on each shape
+
+With `--pause N`, every shape that the table names stays for N more frames: the first solid, the
+last, any between them, and a filled form. Each paused frame has its own number, file, row and dot
+on the timeline. `--frames` is still the number in all, so the pauses leave fewer steps for melting,
+and it has to be at least N + 1 for each solid. Three solids with `--frames 14 --pause 2` are shown
+in frames 0 to 2, 6 to 8 and 11 to 13.
+
+A filled form's pause comes out of its own leg's steps. So a long pause can leave a leg no room for
+a filled form, and it then goes without. More `--frames` brings it back.
 
 ## Scenes
 
@@ -83,11 +95,11 @@ A leg is the melt from one supplied solid, A, to the next, B. Its **routes** are
 4. straight
 
 A **stretch** is the melt from one shape on a route to the next. Any of the first three routes is
-skipped if it lacks a filled form, has more stretches than the leg has steps, or has two shapes in a
-row with the very same voxels. The stretches share the leg's steps, so the supplied solids keep
-their frames. Each is searched, checked and scored just as a leg between two supplied solids is
-(see "How it aligns"), with `--tries` to itself. So a leg that tears by every route can take up to
-eight searches.
+skipped if it lacks a filled form, has more stretches than steps, or has two shapes in a row with
+the very same voxels. The stretches share the leg's steps, less the pauses on its filled forms, so
+the supplied solids keep their frames. Each is searched, checked and scored just as a leg between
+two supplied solids is (see "How it aligns"), with `--tries` to itself. So a leg that tears by every
+route can take up to eight searches.
 
 The route whose stretches have the fewest changes in all wins, and the earlier wins a tie. The
 trying stops at one that has no more changes than A's and B's own counts force. The report gives the
@@ -150,8 +162,12 @@ Proved, for runs that don't panic:
 - **The frames.** There are as many as you asked for, in order, from the first solid to the last,
   and each supplied solid has one, whose number doesn't depend on the routes. Each filled form on a
   kept route has one too. Such a frame's field is that shape's own, whatever the alignment. Any
-  other frame blends the shapes on either side of it, and is given the kept attempt's alignment.
-  Reading the scene, the parts' geometry and the blend's arithmetic are only tested.
+  other frame is paused, or else blends the shapes on either side of it, and is given the kept
+  attempt's alignment. Reading the scene, the parts' geometry and the blend's arithmetic are only
+  tested.
+- **The pauses.** Each solid or filled form that's shown stays for just `--pause` more frames, with
+  the same shape and counts, and no checked moment between them. When too few frames are refused,
+  and the message, are only tested.
 - **The counts.** Each frame's are those of its own shape, by one rule and with one size of voxel.
   So are each checked moment's. A stretch has checked moments just when its ends' counts agree, and
   they're evenly spaced, and as many as is said above. That the rule counts correctly is only
@@ -161,9 +177,9 @@ Proved, for runs that don't panic:
   carves go, and the limit on size, are only tested.
 - **The routes.** The kept route has no more changes than any that was tried, or than the straight
   route has, tried or not. With no filled forms, only that one is tried. Each stretch has its share
-  of the steps, and the same search as any other, with all of `--tries`. Adding up a route's
-  changes, which routes are skipped, their order and ties are only tested. So is the straight
-  route's being the same with and without the option.
+  of the steps that the pauses leave, and the same search as any other, with all of `--tries`.
+  Adding up a route's changes, which routes are skipped, their order and ties are only tested. So is
+  the straight route's being the same with and without the option.
 - **The best attempt.** In each stretch, the kept attempt's score is how many pieces, tunnels and
   cavities come or go over the morph's own frames and checked moments. No alignment on record
   changes them less at those same moments, even one that was given up early. The first attempt is as
@@ -195,12 +211,12 @@ Only tested:
 - The whole search and each offending frame's line, against a plain version that counts every
   checked moment of every alignment, on random morphs.
 - The filled forms, the routes and all that the report says of them, against a plain version that
-  edits the scene and supplies each shape as a solid, on random morphs.
+  edits the scene and supplies each shape as a solid, on random morphs, with and without pauses.
 - The report's table and verdict, against a plain version. The saved pictures are read back, and
   compared with the report.
 
 Checked at run time: files other than the scene and the folder are out of the program's reach.
 
-The scripts in test/ run the examples, a doughnut straight into a mug, a straw, and the largest
-sizes. slow/ has one for the most frames, one for `--halfway` on the largest grid, and one that
-counts a bowl at every grid from 32 to 256.
+The scripts in test/ run the examples, a doughnut straight into a mug, a straw, the largest sizes
+and the longest pause. slow/ has one for the most frames, one for `--halfway` on the largest grid,
+and one that counts a bowl at every grid from 32 to 256.
