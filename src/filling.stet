@@ -32,6 +32,7 @@ pub fn fill(field: Field, spacing: F64) -> Filled? {
 
     before = left_out.size
     for at in reverse 0..kept.parts.size {
+      // The same holds after each carve.
       invariant Shape.unblended(kept, bounds).counts(spacing) == counts
       invariant kept.contains(field.solid) and identical(kept.color, field.solid.color)
 
