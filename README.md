@@ -158,39 +158,42 @@ that's seen edge on, may be broken up or missing.
 
 ## What's proved, and what's tested
 
-Proved, for runs that don't panic:
-- **The frames.** There are as many as you asked for, in order, from the first solid to the last,
-  and each supplied solid has one, whose number doesn't depend on the routes. Each filled form on a
-  kept route has one too. Such a frame's field is that shape's own, whatever the alignment. Any
-  other frame is paused, or else blends the shapes on either side of it, and is given the kept
-  attempt's alignment. Reading the scene, the parts' geometry and the blend's arithmetic are only
-  tested.
-- **The pauses.** Each solid or filled form that's shown stays for just `--pause` more frames, with
-  the same shape and counts, and no checked moment between them. When too few frames are refused,
-  and the message, are only tested.
-- **The counts.** Each frame's are those of its own shape, by one rule and with one size of voxel.
-  So are each checked moment's. A stretch has checked moments just when its ends' counts agree, and
-  they're evenly spaced, and as many as is said above. That the rule counts correctly is only
-  tested.
+Two limits apply to all of the proofs:
+- They say what a run does if it finishes. That a good scene is read correctly, isn't refused and
+  doesn't crash the program is only tested. REVIEWS.md has a scene that does crash it.
+- They take the shapes and their counts as given. The parts' geometry, the blend's arithmetic, the
+  size of a voxel and the counting itself are only tested. So a "Tear-free" morph can still have a
+  tear that's too fine to count, or that falls between two checked moments.
+
+Proved:
+- **The frames.** There are as many as you asked for, in order, from the first solid to the last.
+  Each supplied solid has a frame, whose number doesn't depend on the routes, and each filled form
+  on a kept route has one too. Such a frame shows just that shape, whatever the alignment. Any other
+  frame is paused, or blends the shapes before and after it, using the alignment that was kept.
+- **The pauses.** Each solid or filled form that's shown stays for exactly `--pause` more frames,
+  with the same shape and counts, and no checked moment between them.
+- **The counts.** Every frame and checked moment is counted from its own shape, by one rule and with
+  one size of voxel. A stretch has checked moments only if its two shapes have the same counts, and
+  then it has as many as "How it aligns" says, evenly spaced.
 - **The filled forms.** Each has its solid's counts and color, and contains all of it. Making them
-  leaves the supplied solids and the voxel alone, and without `--halfway` there are none. Which
-  carves go, and the limit on size, are only tested.
-- **The routes.** The kept route has no more changes than any that was tried, or than the straight
-  route has, tried or not. With no filled forms, only that one is tried. Each stretch has its share
-  of the steps that the pauses leave, and the same search as any other, with all of `--tries`.
-  Adding up a route's changes, which routes are skipped, their order and ties are only tested. So is
-  the straight route's being the same with and without the option.
-- **The best attempt.** In each stretch, the kept attempt's score is how many pieces, tunnels and
-  cavities come or go over the morph's own frames and checked moments. No alignment on record
-  changes them less at those same moments, even one that was given up early. The first attempt is as
-  supplied, and its score is exact too. Which others are tried, when the search stops and how ties
-  are broken are only tested.
-- **The report.** It's of the same frames as the pictures, and is printed after they're all saved.
-  Its verdict says "Tear-free" exactly when every frame and checked moment has the same three
-  counts. Otherwise it lists every offending frame, in order, and no other. It names each stretch's
-  kept attempt, and sets its score against the one as supplied. A route's heading, the lines left
-  out, the table's rows, the shapes' names, the words for each change, which moment they give, and
-  the notes are only tested.
+  doesn't change the supplied solids or the voxel, and without `--halfway` there are none. Which
+  carves are left out, if any, and the limit on size are only tested.
+- **The routes.** The kept route has no more changes than any that was tried, or than going straight
+  would have. With no filled forms, only the straight route is tried. Each stretch gets its share of
+  the steps that the pauses leave, and the usual search, with all of `--tries`. Only tested: which
+  routes are tried and in what order, how their changes are added up, ties, and that going straight
+  is the same with and without `--halfway`.
+- **The best attempt.** In each stretch, no alignment that was tried has fewer changes than the kept
+  one, even if it was given up early. A change is a piece, tunnel or cavity that comes or goes from
+  one frame or checked moment to the next. The first alignment tried is as supplied, and its number
+  of changes and the kept one's are both exact. Which others are tried, when the search stops and
+  how ties are broken are only tested.
+- **The report.** It describes the same frames as the pictures, and is printed after they're all
+  saved. It says "Tear-free" exactly when every frame and checked moment has the same three counts.
+  Otherwise it lists every offending frame, in order, and no other. It names each stretch's kept
+  alignment and, if several were tried, gives its changes against those as supplied. The rest of its
+  text is only tested, including the shapes' names and the counts that it prints in the table and
+  the verdict.
 - **The pictures.** Every frame is saved under its own number. It's drawn from the shape that was
   counted, through the morph's one camera, and its caption has its own number and counts. The
   drawing itself, the lettering, the timeline and the spelling of the files' names are only tested.
@@ -208,10 +211,11 @@ Only tested:
   wall which a carve leaves is still part of the solid.
 - That the field which is counted and drawn has just the blend's shape, on random morphs too.
 - That two runs which save into one folder take turns, and leave only the later one's frames.
-- The whole search and each offending frame's line, against a plain version that counts every
-  checked moment of every alignment, on random morphs.
+- The whole search and each offending frame's line, against a plain version (a simpler, slower one
+  in the tests) that counts every checked moment of every alignment, on random morphs.
 - The filled forms, the routes and all that the report says of them, against a plain version that
   edits the scene and supplies each shape as a solid, on random morphs, with and without pauses.
+- That too few `--frames` are refused before the folder is touched, and the message.
 - The report's table and verdict, against a plain version. The saved pictures are read back, and
   compared with the report.
 
