@@ -375,6 +375,39 @@ test "a washer's hole counts, whatever was carved away to make it" with scenario
   expect_report("solid washer; {washer}; solid ball; {ball} at 0 0 -4.5", "--frames 2", stdout)
 }
 
+test "a washer's hole counts, though it was cut from a rod in several bites" with scenarios {
+  bite = "carve cylinder height 10 radius"
+  (name, washer, other) = each(
+    (
+      "puck",
+      "add cylinder radius 1 height 31 at 0 0 15.5; carve cylinder radius 0.1 height 70; "
+        + "{bite} 2 at 0 0 6; {bite} 2 at 0 0 16; {bite} 2 at 0 0 26",
+      "add cylinder radius 1 height 1 at 0 0 0.5",
+    ),
+    (
+      "ball",
+      "add cylinder radius 1 height 41 at 20.5 0 0 axis x; "
+        + "carve cylinder radius 0.1 height 90 axis x; "
+        + "{bite} 2 at 36 0 0 axis x; {bite} 3 at 16 0 0 axis x; "
+        + "{bite} 2 at 6 0 0 axis x; {bite} 2.5 at 26 0 0 axis x",
+      "add ball radius 0.8",
+    ),
+  )
+
+  stdout = """
+    washer into {name}: as supplied
+
+    frame  pieces  tunnels  cavities
+        0       1        1         0  washer
+        1       1        0         0  {name}
+
+    Not tear-free. Offending frames: 1
+      frame 1: tunnels go from 1 to 0
+
+    """
+  expect_report("solid washer; {washer}; solid {name}; {other}", "--frames 2", stdout)
+}
+
 test "two runs into one folder leave one run's frames, and not some of each" with scenarios {
   set_time_limit(120s)
   with_scene(scene_text([ball, ball]), () => {
