@@ -1,6 +1,6 @@
 // Draws many ways to add something and carve it away again. What's left is always the same puck,
 // so its voxels have to be the same size too.
-import random
+import random { Rng }
 import ./geometry { Vec, up, vec }
 import ./samples
 
@@ -71,20 +71,64 @@ fn Line.parts(self, offcut: Offcut, far: F64, spare: F64) -> Text {
   }
 }
 
+// One round in three is upright, and the last is far from the origin.
+fn random_line(round: Int, edit rng: Rng) -> Line {
+  slant = vec(rng.float(), rng.float(), rng.float()) - 0.5
+  Line {
+    center: slant * if round == 5 { 900_000 } else { 3 },
+    axis: if round % 3 == 0 { up } else { slant.normalize() else up },
+  }
+}
+
+fn Line.expect_pucks_voxel(self, parts: Str) {
+  plain = samples.morph_of([@puck(), @puck()]).spacing
+  carved = samples.morph_of([parts, @puck()]).spacing
+  expect (parts, carved.is_near(plain, 0.05 * plain)) == (parts, true)
+}
+
 test "what was carved away has no effect on the size of a voxel" {
   offcut = each(Offcut.all)
   spare = each(0.0, 0.001, 0.5)
   var rng = random.new(Int(offcut))
   for round in 0..6 {
-    slant = vec(rng.float(), rng.float(), rng.float()) - 0.5
-    line = Line {
-      center: slant * if round == 5 { 900_000 } else { 3 },
-      axis: if round % 3 == 0 { up } else { slant.normalize() else up },
+    line = random_line(round, edit rng)
+    line.expect_pucks_voxel(line.parts(offcut, 15 * 100.0.pow(rng.float()), spare))
+  }
+}
+
+// Returns one carve that bites through the rod from `start` to `end`, or two that do side by side.
+// Each may face either way, and may overlap the next bite.
+fn Line.bite(self, start: F64, end: F64, edit rng: Rng) -> List<Text> {
+  aside = @axis.unit_perpendicular() else panic("an axis has length 1")
+  ways: List<List<(F64, F64)>> = [[(0, 1)], [(0, 2)], [(1, 3)], [(4, 4.7), (-4, 4.7)]]
+  ways[rng.below(ways.size)].map(((offset, radius)) => {
+    past = end + [0, 0, 0, 1e-6][rng.below(4)]
+    (from, to) = if rng.below(2) == 0 { (start, past) } else { (past, start) }
+    "carve {Line { ..self, center: @center + aside * offset }.cylinder(from, to, radius)}"
+  })
+}
+
+test "nor has a rod that was carved away in any number of bites, in any order" {
+  bites = each(2, 3, 4, 7, 40)
+  var rng = random.new(each(0..4) + 4 * bites)
+  for round in 0..6 {
+    line = random_line(round, edit rng)
+
+    // A bite may be far thinner than a voxel, and the puck may be at either end or in between.
+    lengths = List.filled_by(bites, _ => [0.001, 0.1, 10, 10][rng.below(4)] * (1 + rng.float()))
+    below = rng.below(bites + 1)
+    var low = -0.5, high = 0.5, carves = List<Text>()
+    for length in lengths[..below] {
+      carves.append(line.bite(low - length, low, edit rng))
+      low -= length
     }
 
-    parts = line.parts(offcut, 15 * 100.0.pow(rng.float()), spare)
-    plain = samples.morph_of([line.puck(), line.puck()]).spacing
-    carved = samples.morph_of([parts, line.puck()]).spacing
-    expect (parts, carved.is_near(plain, 0.05 * plain)) == (parts, true)
+    for length in lengths[below..] {
+      carves.append(line.bite(high, high + length, edit rng))
+      high += length
+    }
+
+    rng.shuffle(edit carves)
+    line.expect_pucks_voxel("add {line.cylinder(low, high, 1)}; {carves.join("; ")}")
   }
 }

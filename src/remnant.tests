@@ -34,6 +34,31 @@ test "and so is one between two slanting carves" {
   expect bounds(solid.parts[0], bites).contains_point(vec(0, 0.99, 0) + axis * (wall / 2))
 }
 
+test "and so is one anywhere among carves that otherwise meet end to end, in any order" {
+  (wall, after) = (each(0.01, 1e-6, 1e-12), each(0..6))
+  var bites = List.filled_by(7, at => {
+    "carve cylinder radius 2 height 2 at 0 0 {F64(2 * at - 6) + if at > after { wall } else { 0 }}"
+  })
+
+  var rng = random.new(after)
+  rng.shuffle(edit bites)
+  solid = samples.solid("add cylinder radius 1 height 14; {bites.join("; ")}")
+  point = vec(0.99, 0, F64(2 * after - 5) + wall / 2)
+  expect solid.clearance(point) < 0 and solid.bounds().contains_point(point)
+}
+
+test "and so is the collar that a narrower carve leaves among them" {
+  height = each(1.0, 0.001)
+  bite = "carve cylinder radius 2 height 5 at 0 0"
+  solid = samples.solid(
+    "add cylinder radius 1 height 10; {bite} -2.5; {bite} {2.5 + height}; "
+      + "carve cylinder radius 0.99 height {height} at 0 0 {height / 2}"
+  )
+
+  point = vec(0.995, 0, height / 2)
+  expect solid.clearance(point) < 0 and solid.bounds().contains_point(point)
+}
+
 // With so few sizes and places to choose from, faces are often flush, or nearly so.
 fn round_part(edit rng: Rng, action: Action) -> Part {
   sizes = List.filled_by(2, _ => [0.5, 1, 1, 2, 3][rng.below(5)] - [0, 0, 0.01][rng.below(3)])
