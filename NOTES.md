@@ -24,6 +24,8 @@ None.
 9. Without `--halfway`, no filled form is made or shown. With it, rules 1 to 6 cover every stretch.
 10. The film has exactly `--frames` frames, and nothing moves during a pause. Every shape that the
     table names stays for `--pause` more frames, straight after its own.
+11. What's carved away leaves the size of a voxel alone, however many carves meet end to end, in any
+    order.
 
 ## Other rules that a user would notice
 - A frame offends if its counts differ from those of the frame before it. So a tunnel that is shut

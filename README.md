@@ -207,8 +207,9 @@ Only tested:
   angles, both as supplied and in blends.
 - That the grid and the picture hold all of each frame, and that the drawing skips no thin part: on
   hundreds of random morphs, with wires, sheets, carvings and all kinds of alignment.
-- That what's carved away, flush or not, leaves the size of a voxel alone, and that the thinnest
-  wall which a carve leaves is still part of the solid.
+- That what's carved away, flush or not, leaves the size of a voxel alone, even in up to 40 bites
+  that meet end to end, in any order. And that the thinnest wall which a carve leaves is still part
+  of the solid.
 - That the field which is counted and drawn has just the blend's shape, on random morphs too.
 - That two runs which save into one folder take turns, and leave only the later one's frames.
 - The whole search and each offending frame's line, against a plain version (a simpler, slower one

@@ -66,12 +66,3 @@ pub fn Face.overhang(self, part: Part) -> F64 {
     :torus(_, _, _, _) => at_center + radius.hypot(half_height)
   }
 }
-
-// Returns how wide a layer is in front of both of two faces that point at each other. It's
-// negative if they overlap, and none unless they're parallel planes.
-pub fn Face.gap_to(self, other: Face) -> F64? {
-  :plane(_, outward) = self else return none
-  :plane(on, back) = other else return none
-  if (outward + back).length() > 4 * F64.epsilon() { return none }
-  @distance(on)
-}

@@ -4,12 +4,16 @@ import ./faces { Face }
 import ./geometry { Bounds, Vec, nowhere, vec }
 import ./solids { Part }
 
-// A cut removes whatever is behind all of its faces. It has only those that pass through the part,
-// so with none it removes everything.
-type Cut = List<Face>
-
 // Two faces that are within `rounding` of each other are flush.
-type Remnant { part: Part, cuts: List<Cut>, rounding: F64 }
+type Remnant { part: Part, stacks: List<Stack>, rounding: F64 }
+
+// Carves with parallel axes, any number of which may meet end to end. Places along `axis` are
+// measured from `base`, and the cuts are in order of where they start.
+type Stack { base: Vec, axis: Vec, cuts: List<Cut> = [] }
+
+// One carve removes whatever is behind its curved side, from `start` to `end` along the axis. A
+// face that doesn't pass through the part is left out, and so sets no limit.
+type Cut { side: Face? = none, start: F64 = -F64.infinity(), end: F64 = F64.infinity() }
 
 // `later` has the parts that follow this one. The box is empty if they leave nothing of it.
 pub fn bounds(part: Part, later: [Part]) -> Bounds {
@@ -33,30 +37,49 @@ fn Remnant.new(part: Part, carves: [Part]) -> Remnant {
   for carve in carves { all = all.union(carve.bounds()) }
   rounding = 8 * F64.epsilon() * all.low.abs().max(all.high.abs()).max_abs_component()
 
-  var cuts = carves.map(carve => faces.of(carve).filter(face => face.overhang(part) > rounding))
-  for one, carve in carves {
-    for other in 0..one {
-      if carve.bounds().expand(rounding).intersects(carves[other].bounds())
-          and across_seam(cuts[one], cuts[other], rounding) is some(cut) {
-        cuts.push(cut)
-      }
-    }
+  var stacks = List<Stack>()
+  for carve in carves {
+    at = stacks.find_where(stack => is_parallel(stack.axis, carve.axis)) else stacks.size
+    if at == stacks.size { stacks.push(Stack { base: part.center, axis: carve.axis }) }
+    stacks[at].add(faces.of(carve).filter(face => face.overhang(part) > rounding), rounding)
   }
 
-  Remnant { part, cuts, rounding }
+  Remnant { part, stacks, rounding }
 }
 
-// If two cuts meet end to end, returns one that runs through both, and so has no seam.
-fn across_seam(one: Cut, other: Cut, rounding: F64) -> Cut? {
-  for end in one {
-    for start in other {
-      if end.gap_to(start) is some(gap) and gap <= rounding {
-        return one.filter(face => face != end) + other.filter(face => face != start)
-      }
+fn is_parallel(one: Vec, other: Vec) -> Bool {
+  min((one - other).length(), (one + other).length()) <= 4 * F64.epsilon()
+}
+
+// A cut ends late by `rounding`, so that it overlaps one that's flush with it.
+fn Stack.add(edit self, carve: [Face], rounding: F64) {
+  var cut = Cut {}
+  for face in carve {
+    match face {
+      :plane(on, outward) if outward.dot(@axis) < 0 => cut.start = @along(on)
+      :plane(on, _) => cut.end = @along(on) + rounding
+      else => cut.side = face
     }
   }
 
-  none
+  @cuts.insert(@cuts.partition_point(other => other.start <= cut.start), cut)
+}
+
+fn Stack.along(self, point: Vec) -> F64 { (point - @base).dot(@axis) }
+
+// Whether the cuts that are wide enough for a ball leave no gap from one end of it to the other.
+fn Stack.removes(self, center: Vec, radius: F64) -> Bool {
+  middle = @along(center)
+  var reached = middle - radius
+  for cut in @cuts {
+    if cut.start >= reached { break }
+    if cut.end <= reached { continue }
+    if cut.side is some(side) and side.distance(center) >= -radius { continue }
+    reached = cut.end
+    if reached > middle + radius { return true }
+  }
+
+  false
 }
 
 // Given a box that holds the remnant, returns one that's within about 1/128 of that size of it.
@@ -84,6 +107,5 @@ fn Remnant.enclose(self, cell: Bounds, slack: F64, edit kept: Bounds) {
 
 fn Remnant.misses(self, cell: Bounds) -> Bool {
   (center, reach) = (cell.center(), cell.size().length() / 2)
-  @part.distance(center) > reach
-    or @cuts.any(cut => cut.all(face => face.distance(center) < -reach))
+  @part.distance(center) > reach or @stacks.any(stack => stack.removes(center, reach))
 }
