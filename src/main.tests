@@ -408,6 +408,27 @@ test "a washer's hole counts, though it was cut from a rod in several bites" wit
   expect_report("solid washer; {washer}; solid {name}; {other}", "--frames 2", stdout)
 }
 
+test "a tilted crescent melts, though its carve is flush" with scenarios {
+  moon = "add cylinder radius 2 height 0.3 axis 1 0 1; "
+    + "carve cylinder radius 3 height 0.3 axis 1 0 1 at -0.9 0 0.9"
+  stdout = """
+    moon into doughnut: as supplied
+
+    frame  pieces  tunnels  cavities
+        0       1        0         0  moon
+        1       1        1         0  doughnut
+
+    Not tear-free. Offending frames: 1
+      frame 1: tunnels go from 0 to 1
+
+    """
+  expect_report(
+    "solid moon; {moon}; solid doughnut; add ring radius 0.8 tube 0.3",
+    each("--frames 2", "--frames 2 --grid 48"),
+    stdout,
+  )
+}
+
 test "two runs into one folder leave one run's frames, and not some of each" with scenarios {
   set_time_limit(120s)
   with_scene(scene_text([ball, ball]), () => {
