@@ -26,6 +26,7 @@ None.
     table names stays for `--pause` more frames, straight after its own.
 11. What's carved away leaves the size of a voxel alone, however many carves meet end to end, in any
     order.
+12. A valid scene never crashes the program.
 
 ## Other rules that a user would notice
 - A frame offends if its counts differ from those of the frame before it. So a tunnel that is shut

@@ -160,7 +160,7 @@ that's seen edge on, may be broken up or missing.
 
 Two limits apply to all of the proofs:
 - They say what a run does if it finishes. That a good scene is read correctly, isn't refused and
-  doesn't crash the program is only tested. REVIEWS.md has a scene that does crash it.
+  doesn't crash the program is only tested.
 - They take the shapes and their counts as given. The parts' geometry, the blend's arithmetic, the
   size of a voxel and the counting itself are only tested. So a "Tear-free" morph can still have a
   tear that's too fine to count, or that falls between two checked moments.
@@ -210,6 +210,7 @@ Only tested:
 - That what's carved away, flush or not, leaves the size of a voxel alone, even in up to 40 bites
   that meet end to end, in any order. And that the thinnest wall which a carve leaves is still part
   of the solid.
+- That the whole program runs to the end on random scenes with flush carves.
 - That the field which is counted and drawn has just the blend's shape, on random morphs too.
 - That two runs which save into one folder take turns, and leave only the later one's frames.
 - The whole search and each offending frame's line, against a plain version (a simpler, slower one

@@ -77,10 +77,14 @@ fn seen_along(field: Field, axis: Vec, spacing: F64) -> List<Hole> {
 
 // Returns the depth halfway between where a ray first and last meets the solid, if it does.
 fn middle_depth(field: Field, start: Vec, axis: Vec, length: F64, spacing: F64) -> F64? {
+  // Beyond the bounds, rounding may have left a trace of a face that was carved away. The margin
+  // lets in a hit on their very edge, and is too small to reach the square's outermost rays.
+  within = field.bounds.expand(spacing / 2)
   var depth: F64 = 0, first: F64? = none, last: F64 = 0
   while depth < length {
-    clearance = field.solid.clearance(start + axis * depth)
-    if clearance < 0 {
+    point = start + axis * depth
+    clearance = field.solid.clearance(point)
+    if clearance < 0 and within.contains_point(point) {
       if first is none { first = depth }
       last = depth
     }
