@@ -600,6 +600,28 @@ const thin_mug = "solid mug; {lump}; carve cylinder at 0 0 0.2 radius 0.66 heigh
 const round_teacup = "solid teacup; {ball}; add ring at 1 0 -0.15 radius 0.42 tube 0.1 axis y; "
   + "carve ball radius 0.85 at 0 0 0.3"
 
+test "a tear-free morph that had to be nudged gets a note" with scenarios {
+  set_time_limit(240s)
+  stdout = """
+    doughnut into mug: hole on hole, then nudged (69 alignments tried; 0 changes, against 4 as supplied)
+
+    frame  pieces  tunnels  cavities
+        0       1        1         0  doughnut
+        1       1        1         0
+        2       1        1         0
+        3       1        1         0
+        4       1        1         0
+        5       1        1         0
+        6       1        1         0
+        7       1        1         0  mug
+
+    Tear-free: all 8 frames have 1 piece, 1 tunnel and 0 cavities.
+    Note: doughnut into mug had to be nudged, so it may hide a tear that wasn't counted.
+
+    """
+  expect_report("{plain_doughnut}; {thin_mug}", "--frames 8 --grid 48", stdout)
+}
+
 test "a doughnut goes by way of the filled mug" with scenarios {
   set_time_limit(240s)
   stdout = """
