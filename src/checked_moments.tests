@@ -116,6 +116,13 @@ fn plain_lines(morph: Morph, frames: Size, tries: Int) -> (List<Text>, List<Text
   (searches, offending)
 }
 
+// Returns the notes that go with a report's lines on its legs and on its offending frames.
+pub fn nudge_notes(legs: [Text], offending: [Text]) -> List<Text> {
+  legs.filter(line => offending.is_empty() and line.contains(", then nudged")).map(line => {
+    "Note: {line.cut(':').0.trim()} had to be nudged, so it may hide a tear that wasn't counted."
+  })
+}
+
 // Returns a ball, a ring, a hollow ball or a pair of balls, somewhere near the origin.
 fn random_solid(kind: Int, edit rng: Rng) -> Text {
   (x, y, z) = (2 * rng.float() - 1, 2 * rng.float() - 1, 2 * rng.float() - 1)
@@ -144,4 +151,6 @@ test "a random morph is searched and judged by every frame and checked moment" {
   expect lines.filter(line => line.starts_with("  frame ")).join("\n") == offending.join("\n")
   expect lines.any(line => line.starts_with("Tear-free")) == offending.is_empty()
   expect lines[..searches.size].join("\n") == searches.join("\n")
+  expect lines.filter(line => line.starts_with("Note")).join("\n")
+    == nudge_notes(searches, offending).join("\n")
 }

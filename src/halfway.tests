@@ -2,7 +2,7 @@
 // form, and melts each stretch as a leg between two supplied solids.
 import random { Rng }
 import ./alignment { as_supplied }
-import ./checked_moments { Run, changes, plain_search }
+import ./checked_moments { Run, changes, nudge_notes, plain_search }
 import ./film
 import ./geometry { vec }
 import ./grid { Grid }
@@ -154,7 +154,10 @@ fn expect_plain_report(forms: [Form], frames: Int, tries: Int, pause: Int) {
   expect legs == (one.lines + other.lines).join("\n")
   expect rows.lines()[1..].map(line => line.words().list().join(" "))
     == forms[0].rows(0, pause) + one.rows + other.rows
-  expect verdict.lines()[1..].join("\n") == (one.offending + other.offending).join("\n")
+
+  offending = one.offending + other.offending
+  notes = nudge_notes(one.lines + other.lines, offending)
+  expect verdict.lines()[1..].join("\n") == (offending + notes).join("\n")
 }
 
 test "a random morph's routes, table and verdict are those of the plain version" {

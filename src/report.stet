@@ -4,7 +4,7 @@ import ./filling { Filled }
 import ./film { Film, Frame }
 import ./routes { Leg }
 import ./search { Search }
-import ./timeline { Stop }
+import ./timeline { Ends, Stop }
 import ./topology { Counts }
 import ./verdict
 
@@ -14,6 +14,15 @@ pub fn text(names: [Text], filled: [Filled?], film: Film, doubts: [Doubt]) -> Te
   claim result.contains(verdict_text(film.frames))
   claim result.contains(table_text(names, film.frames))
   claim result.starts_with(legs_text(names, filled, film.legs))
+
+  // A morph with a nudged stretch is never called tear-free without its note.
+  claim if verdict_text(film.frames).starts_with("Tear-free") {
+    every leg in film.legs {
+      every search in leg.kept.searches {
+        if search.best.guess.is_nudged { result.contains(nudge_note(names, search)) }
+      }
+    }
+  }
 
   legs = legs_text(names, filled, film.legs)
   notes = doubts.map(doubt => "Note: {doubt_text(names, doubt)}\n").join("")
@@ -68,8 +77,11 @@ fn lines_text(lines: [Size]) -> Text {
 fn stretch_text(names: [Text], search: Search) -> Text {
   claim result.contains(search_text(search))
 
-  ends = search.stretch.ends
-  "{stop_name(names, ends.from)} into {stop_name(names, ends.to)}: {search_text(search)}\n"
+  "{melt_name(names, search.stretch.ends)}: {search_text(search)}\n"
+}
+
+fn melt_name(names: [Text], ends: Ends) -> Text {
+  "{stop_name(names, ends.from)} into {stop_name(names, ends.to)}"
 }
 
 fn stop_name(names: [Text], stop: Stop) -> Text {
@@ -81,6 +93,12 @@ fn stop_name(names: [Text], stop: Stop) -> Text {
 
 fn doubt_text(names: [Text], doubt: Doubt) -> Text {
   "on a grid twice as fine, {names[doubt.solid]} has {counts_text(doubt.finer)}. Try a larger --grid."
+}
+
+// The search stops at the first nudge whose counts never change, which favors a tear that's missed.
+fn nudge_note(names: [Text], search: Search) -> Text {
+  stretch = melt_name(names, search.stretch.ends)
+  "Note: {stretch} had to be nudged, so it may hide a tear that wasn't counted.\n"
 }
 
 fn search_text(search: Search) -> Text {

@@ -1,4 +1,7 @@
 import ./alignment
+import ./routes
+import ./samples
+import ./search
 import ./timeline { straight }
 
 // With so few counts to choose from, neighboring frames often agree and often don't.
@@ -8,7 +11,11 @@ type Stretches = List<(Row, Few)> where 1 <= it.size <= 20
 
 // Returns the report on a film that has these counts, from "first" to "last".
 fn report_on(rows: [Row], doubts: [Doubt] = []) -> Text {
-  frames = List.filled_by(rows.size, at => {
+  text(["first", "last"], [], Film { legs: [], frames: frames_of(rows) }, doubts)
+}
+
+fn frames_of(rows: [Row]) -> List<Frame> {
+  List.filled_by(rows.size, at => {
     (pieces, tunnels, cavities) = rows[at]
     Frame {
       stage: if at == 0 {
@@ -22,8 +29,6 @@ fn report_on(rows: [Row], doubts: [Doubt] = []) -> Text {
       counts: Counts { pieces, tunnels, cavities },
     }
   })
-
-  text(["first", "last"], [], Film { legs: [], frames }, doubts)
 }
 
 // The lines that README.md describes, worked out without any of the report's or verdict's code.
@@ -78,4 +83,49 @@ test "each doubt gets a note after the verdict" {
     Note: on a grid twice as fine, last has 1 piece, 2 tunnels and 0 cavities. Try a larger --grid.
 
     """
+}
+
+// Whether each stretch of a route was nudged. It has one for each filled form, and one more.
+type Nudges = List<Bool> where 1 <= it.size <= 3
+type Legs = List<(Nudges, Nudges)> where 1 <= it.size <= 4
+
+fn route_of(leg: Size, nudges: Nudges) -> routes.Route {
+  halfway: List<Stop> = [:filled(leg), :filled(leg + 1)]
+  stops = [Stop.solid(leg)] + halfway.last_items(nudges.size - 1) + [Stop.solid(leg + 1)]
+  searches = List.filled_by(nudges.size, at => {
+    search.sample(Ends { from: stops[at], to: stops[at + 1] }, nudges[at])
+  })
+
+  routes.Route { stops, searches }
+}
+
+test "each nudged stretch that's shown gets a note, in order, if the morph is tear-free" (
+  drawn: Legs,
+  is_torn: Bool,
+) {
+  names: List<Text> = ["a", "b", "c", "d", "e"]
+  field = samples.morph_of([samples.ball, samples.ball], 8).fields[0]
+  filled = List.filled(names.size, some(Filled { field, left_out: [3] }))
+  var legs = List<Leg>(), notes = List<Text>()
+  for index, (kept, lost) in drawn {
+    route = route_of(index, kept)
+    legs.push(Leg { tried: [route_of(index, lost), route], kept: route })
+
+    (from, to) = (names[index], names[index + 1])
+    ways: List<List<Text>> = [
+      [from, to],
+      [from, "filled {to}", to],
+      [from, "filled {from}", "filled {to}", to],
+    ]
+    for at, is_nudged in kept {
+      if is_torn or not is_nudged { continue }
+      stretch = ways[kept.size - 1][at..at + 2].join(" into ")
+      notes.push("Note: {stretch} had to be nudged, so it may hide a tear that wasn't counted.")
+    }
+  }
+
+  frames = frames_of([(1, 0, 0), (1, Few(Int(is_torn)), 0)])
+  doubt = Doubt { solid: 0, finer: Counts { pieces: 2, tunnels: 0, cavities: 0 } }
+  report = text(names, filled, Film { legs, frames }, [doubt])
+  expect report.cut_text("Try a larger --grid.\n").1 == notes.map(note => "{note}\n").join("")
 }

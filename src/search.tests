@@ -108,3 +108,15 @@ test "guesses are given up, but only those that would have lost" {
 
   expect replayed == search.best
 }
+
+// Returns a search that kept its second attempt, for other modules' tests.
+pub fn sample(ends: Ends, is_nudged: Bool) -> Search {
+  first = Attempt {
+    guess: Guess { idea: :supplied, alignment: alignment.as_supplied },
+    changes: 0,
+    strays: 0,
+  }
+
+  best = Attempt { ..first, guess: Guess { ..first.guess, is_nudged } }
+  Search { stretch: Stretch { ends, steps: 1, cuts: 1 }, tried: [first, best], best, moments: [] }
+}
