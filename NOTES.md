@@ -27,6 +27,7 @@ None.
 11. What's carved away leaves the size of a voxel alone, however many carves meet end to end, in any
     order.
 12. A valid scene never crashes the program.
+13. A morph with a nudged stretch is never called tear-free without its note.
 
 ## Other rules that a user would notice
 - A frame offends if its counts differ from those of the frame before it. So a tunnel that is shut

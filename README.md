@@ -152,6 +152,14 @@ The verdict is about the morph's own grid. A `Note:` follows it if a grid twice 
 supplied solid differently. A hole that's under a voxel wide is usually too fine for that grid too,
 and then gets no note.
 
+The search stops at the first alignment whose counts never change, so nudging tends to find one
+whose tear is just missed. After "Tear-free", each stretch shown whose kept alignment was nudged
+gets a line, in the film's order:
+
+    Note: doughnut into mug had to be nudged, so it may hide a tear that wasn't counted.
+
+**A morph without this note can hide a tear too.**
+
 Pictures are drawn from the smooth field, so they can show a hole that's too small for the grid, and
 walls down to 1/512 of a pixel thick. But what looks narrower than a pixel, such as a wire or a wall
 that's seen edge on, may be broken up or missing.
@@ -191,9 +199,10 @@ Proved:
 - **The report.** It describes the same frames as the pictures, and is printed after they're all
   saved. It says "Tear-free" exactly when every frame and checked moment has the same three counts.
   Otherwise it lists every offending frame, in order, and no other. It names each stretch's kept
-  alignment and, if several were tried, gives its changes against those as supplied. The rest of its
-  text is only tested, including the shapes' names and the counts that it prints in the table and
-  the verdict.
+  alignment and, if several were tried, gives its changes against those as supplied. If it says
+  "Tear-free", it has the note for each stretch whose kept alignment was nudged. The rest of its
+  text is only tested, including the shapes' names, the counts that it prints in the table and the
+  verdict, the notes' order, and that it has no other notes.
 - **The pictures.** Every frame is saved under its own number. It's drawn from the shape that was
   counted, through the morph's one camera, and its caption has its own number and counts. The
   drawing itself, the lettering, the timeline and the spelling of the files' names are only tested.

@@ -8,7 +8,7 @@ import ./timeline { Ends, Stop }
 import ./topology { Counts }
 import ./verdict
 
-// Returns how each leg was made, a row for each frame, the verdict, and any doubts about it.
+// Returns how each leg was made, a row for each frame, the verdict, and any notes.
 // `names` and `filled` have an item for each solid.
 pub fn text(names: [Text], filled: [Filled?], film: Film, doubts: [Doubt]) -> Text {
   claim result.contains(verdict_text(film.frames))
@@ -25,7 +25,8 @@ pub fn text(names: [Text], filled: [Filled?], film: Film, doubts: [Doubt]) -> Te
   }
 
   legs = legs_text(names, filled, film.legs)
-  notes = doubts.map(doubt => "Note: {doubt_text(names, doubt)}\n").join("")
+  var notes = doubts.map(doubt => "Note: {doubt_text(names, doubt)}\n").join("")
+  if verdict.judge(film.frames) is :tear_free { notes.add(nudge_notes(names, film.legs)) }
   "{legs}\n{table_text(names, film.frames)}\n{verdict_text(film.frames)}{notes}"
 }
 
@@ -95,6 +96,23 @@ fn doubt_text(names: [Text], doubt: Doubt) -> Text {
   "on a grid twice as fine, {names[doubt.solid]} has {counts_text(doubt.finer)}. Try a larger --grid."
 }
 
+fn nudge_notes(names: [Text], legs: [Leg]) -> Text {
+  claim every leg in legs {
+    every search in leg.kept.searches {
+      if search.best.guess.is_nudged { result.contains(nudge_note(names, search)) }
+    }
+  }
+
+  var notes = ""
+  for leg in legs {
+    for search in leg.kept.searches {
+      if search.best.guess.is_nudged { notes.add(nudge_note(names, search)) }
+    }
+  }
+
+  notes
+}
+
 // The search stops at the first nudge whose counts never change, which favors a tear that's missed.
 fn nudge_note(names: [Text], search: Search) -> Text {
   stretch = melt_name(names, search.stretch.ends)
@@ -142,6 +160,7 @@ fn table_text(names: [Text], frames: [Frame]) -> Text {
 fn cell(number: Int, width: Size) -> Text { "{number}".pad_start(width) }
 
 fn verdict_text(frames: [Frame]) -> Text {
+  claim result.starts_with("Tear-free") == (verdict.judge(frames) is :tear_free)
   claim result.starts_with("Tear-free") == every at in 1..frames.size {
     frames[at].counts == frames[0].counts
       and every moment in frames[at].between { moment == frames[0].counts }
