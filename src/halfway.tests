@@ -53,7 +53,13 @@ fn is_repeated(one: Form, other: Form) -> Bool {
 }
 
 // What a route adds to each part of the report. A row is a table's, without its padding.
-data Account { lines: List<Text>, rows: List<Text>, offending: List<Text>, changes: Int }
+data Account {
+  lines: List<Text>,
+  rows: List<Text>,
+  offending: List<Text>,
+  changes: Int,
+  notes: List<Text> = [],
+}
 
 fn row(frame: Int, counts: Counts, name: Str) -> Text {
   "{frame} {counts.pieces} {counts.tunnels} {counts.cavities} {name}".trim()
@@ -94,11 +100,20 @@ fn plain_leg(a: Form, b: Form, first: Int, last: Int, tries: Int, pause: Int) ->
   if filled_b is some(form) { ways.push([a, form, b]) }
   if filled_a is some(form) { ways.push([a, form, b]) }
   ways.retain(way => {
-    way.size - 1 <= last - first - pause * (way.size - 2)
-      and not List.filled_by(way.size - 1, at => is_repeated(way[at], way[at + 1])).has(true)
+    not List.filled_by(way.size - 1, at => is_repeated(way[at], way[at + 1])).has(true)
   })
 
-  if ways.is_empty() { return plain_route([a, b], first, last, tries, pause) }
+  too_long = ways.filter(way => way.size - 1 > last - first - pause * (way.size - 2))
+  notes = too_long.first_items(1).map(way => {
+    forms = way[1..way.size - 1].map(form => copy form.name).join(" and ")
+    "Note: {a.name} into {b.name} has too few frames to try going by way of {forms}."
+  })
+
+  ways.retain(way => not too_long.has(way))
+  if ways.is_empty() {
+    return Account { ..plain_route([a, b], first, last, tries, pause), notes }
+  }
+
   ways.push([a, b])
 
   var best = plain_route(ways[0], first, last, tries, pause), winner = 0, tried = 1
@@ -114,7 +129,7 @@ fn plain_leg(a: Form, b: Form, first: Int, last: Int, tries: Int, pause: Int) ->
     "{tried.with_noun("route", "routes")} tried; {best.changes.with_noun("change", "changes")}"
   var lines: List<Text> = ["{a.name} into {b.name}: {way} ({score})"]
   lines.append(ways[winner].filter_map(form => form.note))
-  Account { ..best, lines: lines + best.lines.map(line => "  {line}") }
+  Account { ..best, lines: lines + best.lines.map(line => "  {line}"), notes }
 }
 
 // Returns a ball or a cylinder, with some dents, bores, hollows, cuts, handles and misses.
@@ -156,7 +171,7 @@ fn expect_plain_report(forms: [Form], frames: Int, tries: Int, pause: Int) {
     == forms[0].rows(0, pause) + one.rows + other.rows
 
   offending = one.offending + other.offending
-  notes = nudge_notes(one.lines + other.lines, offending)
+  notes = one.notes + other.notes + nudge_notes(one.lines + other.lines, offending)
   expect verdict.lines()[1..].join("\n") == (offending + notes).join("\n")
 }
 
