@@ -37,7 +37,7 @@ None.
   the earlier legs get any left over. There have to be enough for each solid and its pause. A
   route's stretches share its leg's steps in the same way.
 - A filled form's pause comes out of its own leg's steps, so that rule 8 holds. A route that this
-  leaves without a step for each stretch is skipped, and the run isn't refused.
+  leaves without a step for each stretch is skipped with a `Note:`, and the run isn't refused.
 - A paused frame never offends, since there's no checked moment before it. A solid gets one `Note:`
   at most, however long it stays.
 - Where the timeline is so crowded that a filled form's dots overlap, they make one hollow bar.

@@ -59,7 +59,7 @@ and it has to be at least N + 1 for each solid. Three solids with `--frames 14 -
 in frames 0 to 2, 6 to 8 and 11 to 13.
 
 A filled form's pause comes out of its own leg's steps. So a long pause can leave a leg no room for
-a filled form, and it then goes without. More `--frames` brings it back.
+a filled form. It then goes without, and a `Note:` says so. More `--frames` brings it back.
 
 ## Scenes
 
@@ -105,6 +105,11 @@ The route whose stretches have the fewest changes in all wins, and the earlier w
 trying stops at one that has no more changes than A's and B's own counts force. The report gives the
 winner, the scene's lines that its filled forms leave out, and a line for each stretch. A leg whose
 first three routes were all skipped has just its usual line.
+
+If a leg skips a route only because it has too few steps, it gets one line after the verdict, which
+names the first such route:
+
+    Note: doughnut into mug has too few frames to try going by way of filled mug.
 
 **Filling doesn't help a thin solid whose carve makes its hole, such as a straw.** Its counts need
 that carve, so it has no filled form.
@@ -158,7 +163,8 @@ gets a line, in the film's order:
 
     Note: doughnut into mug had to be nudged, so it may hide a tear that wasn't counted.
 
-**A morph without this note can hide a tear too.**
+**A morph without this note can hide a tear too.** The notes on a finer grid come first, then those
+on too few frames, by leg, and then these.
 
 Pictures are drawn from the smooth field, so they can show a hole that's too small for the grid, and
 walls down to 1/512 of a pixel thick. But what looks narrower than a pixel, such as a wire or a wall
@@ -189,8 +195,8 @@ Proved:
 - **The routes.** The kept route has no more changes than any that was tried, or than going straight
   would have. With no filled forms, only the straight route is tried. Each stretch gets its share of
   the steps that the pauses leave, and the usual search, with all of `--tries`. Only tested: which
-  routes are tried and in what order, how their changes are added up, ties, and that going straight
-  is the same with and without `--halfway`.
+  routes are tried and in what order, the note on one that has too few steps, how their changes are
+  added up, ties, and that going straight is the same with and without `--halfway`.
 - **The best attempt.** In each stretch, no alignment that was tried has fewer changes than the kept
   one, even if it was given up early. A change is a piece, tunnel or cavity that comes or goes from
   one frame or checked moment to the next. The first alignment tried is as supplied, and its number
@@ -202,7 +208,7 @@ Proved:
   alignment and, if several were tried, gives its changes against those as supplied. If it says
   "Tear-free", it has the note for each stretch whose kept alignment was nudged. The rest of its
   text is only tested, including the shapes' names, the counts that it prints in the table and the
-  verdict, the notes' order, and that it has no other notes.
+  verdict, the other notes, the notes' order, and that no nudge's note is out of place.
 - **The pictures.** Every frame is saved under its own number. It's drawn from the shape that was
   counted, through the morph's one camera, and its caption has its own number and counts. The
   drawing itself, the lettering, the timeline and the spelling of the files' names are only tested.

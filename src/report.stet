@@ -26,6 +26,7 @@ pub fn text(names: [Text], filled: [Filled?], film: Film, doubts: [Doubt]) -> Te
 
   legs = legs_text(names, filled, film.legs)
   var notes = doubts.map(doubt => "Note: {doubt_text(names, doubt)}\n").join("")
+  notes.add(skip_notes(names, film.legs))
   if verdict.judge(film.frames) is :tear_free { notes.add(nudge_notes(names, film.legs)) }
   "{legs}\n{table_text(names, film.frames)}\n{verdict_text(film.frames)}{notes}"
 }
@@ -47,14 +48,14 @@ fn leg_text(names: [Text], filled: [Filled?], index: Size, leg: Leg) -> Text {
 
   halfway =
     leg.kept.stops.filter_map(stop => if stop is :filled(solid) { some(solid) } else { none })
-  forms = halfway.map(solid => stop_name(names, :filled(solid)))
-  way = if forms.is_empty() { "straight" } else { "by way of {forms.join(" and ")}" }
+  way = way_text(names, leg.kept.stops)
   var lines = "{names[index]} into {names[index + 1]}: {way} {score_text(leg)}\n"
-  for at, solid in halfway {
+  for solid in halfway {
     invariant lines.contains(score_text(leg))
 
     some(form) = filled[solid] else panic("only a filled form that exists is a stop")
-    lines.add("  {forms[at]} is {names[solid]} without {lines_text(form.left_out)}\n")
+    name = stop_name(names, :filled(solid))
+    lines.add("  {name} is {names[solid]} without {lines_text(form.left_out)}\n")
   }
 
   for at, search in leg.kept.searches {
@@ -64,6 +65,11 @@ fn leg_text(names: [Text], filled: [Filled?], index: Size, leg: Leg) -> Text {
   }
 
   lines
+}
+
+fn way_text(names: [Text], stops: [Stop]) -> Text {
+  forms = stops.filter(stop => stop is :filled(_)).map(stop => stop_name(names, stop))
+  if forms.is_empty() { "straight" } else { "by way of {forms.join(" and ")}" }
 }
 
 fn score_text(leg: Leg) -> Text {
@@ -94,6 +100,17 @@ fn stop_name(names: [Text], stop: Stop) -> Text {
 
 fn doubt_text(names: [Text], doubt: Doubt) -> Text {
   "on a grid twice as fine, {names[doubt.solid]} has {counts_text(doubt.finer)}. Try a larger --grid."
+}
+
+fn skip_notes(names: [Text], legs: [Leg]) -> Text {
+  var notes = ""
+  for index, leg in legs {
+    some(stops) = leg.too_long else continue
+    melt = melt_name(names, timeline.straight(index))
+    notes.add("Note: {melt} has too few frames to try going {way_text(names, stops)}.\n")
+  }
+
+  notes
 }
 
 fn nudge_notes(names: [Text], legs: [Leg]) -> Text {

@@ -129,3 +129,22 @@ test "each nudged stretch that's shown gets a note, in order, if the morph is te
   report = text(names, filled, Film { legs, frames }, [doubt])
   expect report.cut_text("Try a larger --grid.\n").1 == notes.map(note => "{note}\n").join("")
 }
+
+test "a note on too few frames comes after the doubts, and before any leg's nudges" {
+  (nudged, plain) = (route_of(0, [true]), route_of(1, [false]))
+  legs: List<Leg> = [
+    Leg { tried: [nudged], kept: nudged },
+    Leg { tried: [plain], kept: plain, too_long: route_of(1, [false, false]).stops },
+  ]
+
+  film = Film { legs, frames: frames_of([(1, 0, 0), (1, 0, 0)]) }
+  doubt = Doubt { solid: 2, finer: Counts { pieces: 2, tunnels: 0, cavities: 0 } }
+  ending = """
+    Tear-free: all 2 frames have 1 piece, 0 tunnels and 0 cavities.
+    Note: on a grid twice as fine, c has 2 pieces, 0 tunnels and 0 cavities. Try a larger --grid.
+    Note: b into c has too few frames to try going by way of filled c.
+    Note: a into b had to be nudged, so it may hide a tear that wasn't counted.
+
+    """
+  expect text(["a", "b", "c"], [], film, [doubt]).ends_with(ending)
+}

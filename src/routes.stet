@@ -47,8 +47,9 @@ pub spec fn Route.crosses(
     and last == leg + 1
 }
 
-// Of equally good routes, the one that's kept is the earliest.
-pub data Leg { tried: List<Route>, kept: Route }
+// Of equally good routes, the one that's kept is the earliest. `too_long` has the stops of the
+// first route that was skipped only because the leg has too few steps.
+pub data Leg { tried: List<Route>, kept: Route, too_long: List<Stop>? = none }
 
 pub spec fn Leg.has_best_route(
   self,
@@ -79,24 +80,25 @@ pub fn choose(morph: Morph, leg: Size, span: Size, tries: Tries, pause: Pause = 
     result.tried.size == 1 and result.kept.searches.size == 1
   }
 
+  too_long = first_too_long(morph, leg, span, pause)
   var tried = List<Route>()
   for stops in detours(leg) {
     invariant every route in tried { route.crosses(morph, leg, span, tries, pause) }
     invariant if morph.filled.all(form => form is none) { tried.is_empty() }
 
-    if is_skipped(morph, stops, span, pause) { continue }
+    if not (fits(stops, span, pause) and is_usable(morph, stops)) { continue }
     route = follow(morph, stops, span, tries, pause)
     tried.push(route)
     prove route.crosses(morph, leg, span, tries, pause)
     if route.changes() <= route.forced_changes() {
       prove route.changes() <= search.least_changes(morph, timeline.straight(leg))
-      return keep_best(tried)
+      return Leg { ..keep_best(tried), too_long }
     }
   }
 
   route = follow(morph, [:solid(leg), :solid(leg + 1)], span, tries, pause)
   tried.push(route)
-  keep_best(tried)
+  Leg { ..keep_best(tried), too_long }
 }
 
 // Returns the stops of each route but the straight one, in the order that they're tried.
@@ -118,10 +120,17 @@ fn keep_best(take tried: List<Route>) -> Leg {
   Leg { tried, kept }
 }
 
-fn is_skipped(morph: Morph, stops: [Stop], span: Size, pause: Pause) -> Bool {
-  stops.any(stop => stop is :filled(index) and morph.filled[index] is none)
-    or (stops.size - 1) * (pause + 1) > span
-    or stretches(stops).any(ends => morph.has_same_voxels(ends))
+fn first_too_long(morph: Morph, leg: Size, span: Size, pause: Pause) -> List<Stop>? {
+  detours(leg).first_where(stops => not fits(stops, span, pause) and is_usable(morph, stops))
+}
+
+// Whether each stretch has room for a pause and a step.
+fn fits(stops: [Stop], span: Size, pause: Pause) -> Bool { (stops.size - 1) * (pause + 1) <= span }
+
+// Whether its filled forms exist, and no two shapes in a row have the very same voxels.
+fn is_usable(morph: Morph, stops: [Stop]) -> Bool {
+  not stops.any(stop => stop is :filled(index) and morph.filled[index] is none)
+    and not stretches(stops).any(ends => morph.has_same_voxels(ends))
 }
 
 fn stretches(stops: [Stop]) -> List<Ends> {
