@@ -35,3 +35,26 @@ check 2 120 "$examples/doughnut-mug-alone.scene" --size 320
   printf '\nNot tear-free. Offending frames: 121\n'
   printf '  frame 121: tunnels go from 1 to 2 (briefly, between frames 120 and 121)\n'
 } | diff - paused
+
+# Each of these makes one other cost stand out, if it's paid again for every paused frame.
+cat > scene <<END
+solid dented
+  add ball radius 1
+  carve ball radius 0.6 at 0 -1 0
+solid ring
+  add ring radius 1 tube 0.45
+END
+
+# Going over every pixel.
+check 2 120 scene --size 512 --grid 16 --tilt 0
+
+# Going over every voxel.
+check 2 300 scene --size 64 --grid 96 --tilt 0
+
+# Drawing a filled form.
+check 3 300 scene --size 128 --grid 16 --halfway
+grep -q 'filled dented$' paused
+
+# Going over the whole timeline.
+for number in 1 2 3 4 5 6 7 8 9; do printf 'solid ball%s\n  add ball radius 1\n' $number; done > scene
+check 9 1000 scene --size 64 --grid 8 --tilt 0
