@@ -56,7 +56,7 @@ With `--pause N`, every shape that the table names stays for N more frames: the 
 last, any between them, and a filled form. Each paused frame has its own number, file, row and dot
 on the timeline. `--frames` is still the number in all, so the pauses leave fewer steps for melting,
 and it has to be at least N + 1 for each solid. Three solids with `--frames 14 --pause 2` are shown
-in frames 0 to 2, 6 to 8 and 11 to 13.
+in frames 0 to 2, 6 to 8 and 11 to 13. A paused frame costs little more than saving its file.
 
 A filled form's pause comes out of its own leg's steps. So a long pause can leave a leg no room for
 a filled form. It then goes without, and a `Note:` says so. More `--frames` brings it back.
@@ -210,8 +210,9 @@ Proved:
   text is only tested, including the shapes' names, the counts that it prints in the table and the
   verdict, the other notes, the notes' order, and that no nudge's note is out of place.
 - **The pictures.** Every frame is saved under its own number. It's drawn from the shape that was
-  counted, through the morph's one camera, and its caption has its own number and counts. The
-  drawing itself, the lettering, the timeline and the spelling of the files' names are only tested.
+  counted, through the morph's one camera, and its caption has its own number and counts. A paused
+  frame reuses its shape's picture, and gets the same bytes as if it were drawn afresh. The drawing
+  itself, the lettering, the timeline and the spelling of the files' names are only tested.
 - **Your files.** Before any frame is saved, every frame-NNNN.ppm that was found in the folder is
   removed. Nothing else is removed, and only frames are written. Putting the folder and a frame's
   name together into a path, and recognizing a scene that's named like a frame, are only tested.
@@ -239,5 +240,5 @@ Only tested:
 Checked at run time: files other than the scene and the folder are out of the program's reach.
 
 The scripts in test/ run the examples, a doughnut straight into a mug, a straw, the largest sizes
-and the longest pause. slow/ has one for the most frames, one for `--halfway` on the largest grid,
-and one that counts a bowl at every grid from 32 to 256.
+and the longest pause, and time some long pauses. slow/ has one for the most frames, one for
+`--halfway` on the largest grid, and one that counts a bowl at every grid from 32 to 256.

@@ -33,7 +33,8 @@ const filled_height: F64 = 0.68
 // Returns a camera that has all of every frame in its picture.
 pub fn Camera.fit(morph: Morph, frames: [Frame], view: View) -> Camera {
   var seen = nowhere, floor = F64.infinity()
-  for (box, lowest) in parallel.map(frames, frame => {
+  for (box, lowest) in parallel.map(film.shots(frames), shot => {
+    frame = frames[shot.first]
     extent(morph.shape(frame.stage, frame.alignment), morph.spacing, view)
   }) {
     seen = seen.union(box)

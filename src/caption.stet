@@ -1,8 +1,9 @@
 // Writes a frame's number and counts on its picture, over a timeline of the whole morph.
-import shading { Rgb, vec2 }
+import shading { Rgb, Vec2, vec2 }
 import ./film { Frame }
 import ./pen { Pen }
-import ./picture { Picture, backdrop }
+import ./picture { Canvas, Picture, backdrop }
+import ./topology { Counts }
 import ./verdict
 
 const ink: Rgb = shading.srgb(0x33373d)
@@ -17,23 +18,31 @@ spec fn is_count_written(count: Size, one: Str, many: Str) -> Bool {
   is_written("{count} {if count == 1 { one } else { many }}")
 }
 
-pub fn add(take picture: Picture, frames: [Frame], number: Size) -> Picture {
-  // It writes this frame's own number and counts, and nothing else.
-  claim Pen.write.calls.size == 4
-  claim is_written("FRAME {number}")
-  claim is_count_written(frames[number].counts.pieces, "PIECE", "PIECES")
-  claim is_count_written(frames[number].counts.tunnels, "TUNNEL", "TUNNELS")
-  claim is_count_written(frames[number].counts.cavities, "CAVITY", "CAVITIES")
+// Adds all that stays the same during a pause.
+pub fn add_shared(take picture: Picture, frames: [Frame], counts: Counts) -> Picture {
+  // It writes these counts, and nothing else.
+  claim Pen.write.calls.size == 3
+  claim is_count_written(counts.pieces, "PIECE", "PIECES")
+  claim is_count_written(counts.tunnels, "TUNNEL", "TUNNELS")
+  claim is_count_written(counts.cavities, "CAVITY", "CAVITIES")
 
-  Pen { color: faint, width: 0.0035 }.write(edit picture, "FRAME {number}", vec2(0.04, 0.04), 0.02)
-  add_counts(edit picture, frames, number)
-  add_timeline(edit picture, frames, number)
+  add_counts(edit picture, counts, frames[0].counts)
+  add_timeline(edit picture, frames)
   picture
 }
 
+// Adds the rest, which is the frame's number and a dark dot for it on the timeline.
+pub fn add_number<C: Canvas>(take canvas: C, number: Size, frame_count: Size) -> C {
+  claim Pen.write.calls.size == 1 and is_written("FRAME {number}")
+
+  Pen { color: faint, width: 0.0035 }.write(edit canvas, "FRAME {number}", vec2(0.04, 0.04), 0.02)
+  dot = place(number, frame_count)
+  Pen { color: ink, width: 0.02 }.line(edit canvas, dot, dot)
+  canvas
+}
+
 // A count is red while it isn't what the morph began with.
-fn add_counts(edit picture: Picture, frames: [Frame], number: Size) {
-  (now, first) = (frames[number].counts, frames[0].counts)
+fn add_counts(edit picture: Picture, now: Counts, first: Counts) {
   for (center, count, began, one, many) in [
     (F32(0.19), now.pieces, first.pieces, "PIECE", "PIECES"),
     (F32(0.49), now.tunnels, first.tunnels, "TUNNEL", "TUNNELS"),
@@ -47,11 +56,13 @@ fn add_counts(edit picture: Picture, frames: [Frame], number: Size) {
   }
 }
 
-// Supplied solids are gray dots, filled forms are hollow ones, offending frames are red ticks, and
-// this frame is a dark dot.
-fn add_timeline(edit picture: Picture, frames: [Frame], number: Size) {
-  places =
-    List.filled_by(frames.size, at => vec2(0.08 + 0.84 * F32(at) / F32(frames.size - 1), 0.955))
+fn place(number: Size, frame_count: Size) -> Vec2 {
+  vec2(0.08 + 0.84 * F32(number) / F32(frame_count - 1), 0.955)
+}
+
+// Supplied solids are gray dots, filled forms are hollow ones, and offending frames are red ticks.
+fn add_timeline(edit picture: Picture, frames: [Frame]) {
+  places = List.filled_by(frames.size, at => place(at, frames.size))
   Pen { color: faint, width: 0.003 }.line(edit picture, places[0], places[frames.size - 1])
 
   // These come first, so that on a crowded timeline they don't hollow out a solid's dot.
@@ -74,6 +85,4 @@ fn add_timeline(edit picture: Picture, frames: [Frame], number: Size) {
   for at in verdict.offending_frames(frames) {
     Pen { color: alarm, width: 0.005 }.line(edit picture, places[at] - tick, places[at] + tick)
   }
-
-  Pen { color: ink, width: 0.02 }.line(edit picture, places[number], places[number])
 }

@@ -1,8 +1,14 @@
+import random
 import ./alignment
+import ./picture { Overlay, Still }
 import ./timeline { Stage, straight }
-import ./topology { Counts }
 
 const side = 256
+
+// The plain way to caption a frame, which paints all of it on the picture itself.
+pub fn add(take picture: Picture, frames: [Frame], number: Size) -> Picture {
+  add_number(add_shared(picture, frames, frames[number].counts), number, frames.size)
+}
 
 // Returns the caption of one frame of a morph that has this many tunnels in each frame.
 fn captioned(tunnels: [Int], number: Size) -> List<Rgb> {
@@ -111,4 +117,17 @@ test "on a crowded timeline, a solid's pause is a gray bar, and a filled form's 
 test "on a crowded timeline, a filled form's dot is drawn over that of the one before" {
   // The second dot is at x = 259, and its rim crosses the middle of the first.
   expect crowded([:filled(0), :filled(1)])[488 * 512 + 256].r.is_near(faint.r, 0.05)
+}
+
+test "a number that's laid over a still gives the same bytes as one that's painted on the picture" {
+  (width, count) = (each(64, 101, 256), each(2, 37, 10_000))
+  var rng = random.new(width), pixels = List<Rgb>()
+  for _ in 0..width * width { pixels.push(shading.srgb(u32(rng.below(1 << 24)))) }
+
+  noise = Picture { side: width, pixels }
+  still = Still(noise)
+  for number in [0, rng.below(count), count - 1] {
+    laid_over = add_number(Overlay(still), number, count).to_ppm()
+    expect laid_over == add_number(noise, number, count).to_ppm() and laid_over != noise.to_ppm()
+  }
 }

@@ -15,6 +15,48 @@ pub data Frame {
 
 pub data Film { legs: List<Leg>, frames: List<Frame> }
 
+// The frames from `first` up to `end`, which are one frame and any that pause on it.
+pub data Shot { first: Size, end: Size }
+
+// Whether both show the very same solid or filled form, with the same counts.
+pub fn Frame.repeats(self, other: Frame) -> Bool {
+  @stage is :solid(_) | :filled(_) and @stage == other.stage and @counts == other.counts
+}
+
+// Returns how many frames these shots, which start at the first, come to.
+pub spec fn frames_in(shots: [Shot]) -> Int {
+  if shots.last() is some(shot) { shot.end } else { 0 }
+}
+
+// Whether each shot starts where the one before it ends, and nothing moves during it.
+spec fn are_shots_of(shots: [Shot], frames: [Frame]) -> Bool {
+  every at, shot in shots {
+    shot.first == frames_in(shots[..at])
+      and shot.first < shot.end <= frames.size
+      and every later in shot.first + 1..shot.end { frames[later].repeats(frames[shot.first]) }
+  }
+}
+
+pub fn shots(frames: [Frame]) -> List<Shot> {
+  claim are_shots_of(result, frames) and frames_in(result) == frames.size
+
+  var found = List<Shot>(), first = 0
+  for last in 0..frames.size {
+    invariant are_shots_of(found, frames) and first == frames_in(found)
+    invariant first <= last and (last < frames.size or first == last)
+    invariant every later in first + 1..min(last + 1, frames.size) {
+      frames[later].repeats(frames[first])
+    }
+
+    end = last + 1
+    if end < frames.size and frames[end].repeats(frames[first]) { continue }
+    found.push(Shot { first, end })
+    first = end
+  }
+
+  found
+}
+
 // Whether the frames from `first` on are all of a stretch's steps, in order and aligned as in its
 // best attempt, with all the moments that the attempt was scored on.
 spec fn shows(frames: [Frame], first: Int, search: Search) -> Bool {

@@ -94,3 +94,8 @@ test "a tear just before a pause offends once" {
   film = plan(morph_of([ball, ball, "{ball} at 4 0 0"], 12), 9, 1, pause: 2)
   expect verdict.judge(film.frames) == :torn([6])
 }
+
+test "a shape and its pause are one shot, and each frame of a melt is another" {
+  frames = plan(morph_of([ball, ball]), 8, 1, pause: 2).frames
+  expect shots(frames).map(shot => (shot.first, shot.end)) == [(0, 3), (3, 4), (4, 5), (5, 8)]
+}

@@ -10,7 +10,7 @@ import ./doubts
 import ./film { Frame }
 import ./folder
 import ./morph { Morph }
-import ./picture
+import ./picture { Overlay, Still }
 import ./render
 import ./report
 import ./scene
@@ -91,7 +91,12 @@ spec fn is_picture_of(
   frame = frames.get(number) else return false
   view = Camera.fit(morph, frames, View(options.turn, options.tilt))
   drawn = render.draw(morph.shape(frame.stage, frame.alignment), view, options.size)
-  ppm == caption.add(drawn, frames, number).to_ppm()
+  still = Still(caption.add_shared(drawn, frames, frame.counts))
+  ppm == caption.add_number(Overlay(still), number, frames.size).to_ppm()
+}
+
+spec fn are_saved(count: Int) -> Bool {
+  every number in 0..count { folder.save_frame(_, number, _) returned _ }
 }
 
 fn save_pictures(morph: Morph, frames: [Frame], options: Options) {
@@ -121,22 +126,26 @@ fn save_pictures(morph: Morph, frames: [Frame], options: Options) {
   _lock = folder.prepare(out)  // It's held until the last frame is saved.
 
   // A few at a time keep the cores busy, without holding every picture in memory.
-  batch = 4
-  for first in 0..frames.size by batch {
-    invariant every number in 0..min(first, frames.size) {
-      folder.save_frame(_, number, _) returned _
-    }
+  (shots, batch) = (film.shots(frames), 4)
+  for first in 0..shots.size by batch {
+    invariant are_saved(film.frames_in(shots[..min(first, shots.size)]))
 
-    files = parallel.filled_by(min(batch, frames.size - first), offset => {
-      frame = frames[first + offset]
+    stills = parallel.filled_by(min(batch, shots.size - first), offset => {
+      frame = frames[shots[first + offset].first]
       drawn = render.draw(morph.shape(frame.stage, frame.alignment), view, options.size)
-      caption.add(drawn, frames, first + offset).to_ppm()
+      Still(caption.add_shared(drawn, frames, frame.counts))
     })
 
-    for offset, ppm in files {
-      invariant every number in 0..first + offset { folder.save_frame(_, number, _) returned _ }
+    for offset, still in stills {
+      invariant are_saved(film.frames_in(shots[..first + offset]))
 
-      folder.save_frame(out, first + offset, ppm)
+      shot = shots[first + offset]
+      for number in shot.first..shot.end {
+        invariant are_saved(number)
+
+        ppm = caption.add_number(Overlay(still), number, frames.size).to_ppm()
+        folder.save_frame(out, number, ppm)
+      }
     }
   }
 }

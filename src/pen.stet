@@ -1,12 +1,12 @@
 // Draws smooth lines and lettering on a picture. Lengths are shares of the picture's side.
 import shading { Rgb, Vec2, vec2 }
-import ./picture { Picture }
+import ./picture { Canvas }
 
 pub data Pen { color: Rgb, width: F32 }
 
 // A line has round ends, so one with no length is a dot.
-pub fn Pen.line(self, edit picture: Picture, from: Vec2, to: Vec2) {
-  side = picture.side
+pub fn Pen.line(self, edit canvas: any Canvas, from: Vec2, to: Vec2) {
+  side = canvas.width()
   (start, end, radius) = (from * F32(side), to * F32(side), @width / 2 * F32(side))
   low = start.min(end) - vec2(radius + 1, radius + 1)
   high = start.max(end) + vec2(radius + 1, radius + 1)
@@ -16,7 +16,7 @@ pub fn Pen.line(self, edit picture: Picture, from: Vec2, to: Vec2) {
       offset = vec2(F32(x), F32(y)) + 0.5 - start
       share = if start == end { 0 } else { shading.saturate(offset.dot(along) / along.dot(along)) }
       cover = shading.saturate(radius + 0.5 - (offset - along * share).length())
-      picture.pixels[y * side + x] = picture.pixels[y * side + x].mix(@color, cover)
+      canvas.paint(y * side + x, @color, cover)
     }
   }
 }
@@ -26,7 +26,7 @@ const advance: F32 = 5.8
 
 pub fn text_width(text: Str, height: F32) -> F32 { (F32(text.size - 1) * advance + 4) * height / 6 }
 
-pub fn Pen.write(self, edit picture: Picture, text: Str, top_left: Vec2, height: F32) {
+pub fn Pen.write(self, edit canvas: any Canvas, text: Str, top_left: Vec2, height: F32) {
   for index, letter in text.bytes {
     for stroke in strokes(letter).words() {
       points = stroke.bytes.chunks(2).map(pair => {
@@ -34,7 +34,7 @@ pub fn Pen.write(self, edit picture: Picture, text: Str, top_left: Vec2, height:
           + vec2(F32(index) * advance + F32(pair[0] - '0'), F32(pair[1] - '0')) * (height / 6)
       })
 
-      for at in 1..points.size { @line(edit picture, points[at - 1], points[at]) }
+      for at in 1..points.size { @line(edit canvas, points[at - 1], points[at]) }
     }
   }
 }
