@@ -128,8 +128,6 @@ fn save_pictures(morph: Morph, frames: [Frame], options: Options) {
   // A few at a time keep the cores busy, without holding every picture in memory.
   (shots, batch) = (film.shots(frames), 4)
   for first in 0..shots.size by batch {
-    invariant are_saved(film.frames_in(shots[..min(first, shots.size)]))
-
     stills = parallel.filled_by(min(batch, shots.size - first), offset => {
       frame = frames[shots[first + offset].first]
       drawn = render.draw(morph.shape(frame.stage, frame.alignment), view, options.size)

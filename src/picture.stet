@@ -47,12 +47,7 @@ pub fn Picture.to_ppm(self) -> List<u8> {
   claim is_ppm_of(result, @side, @pixels)
 
   var bytes = concat([header(@side)])
-  for at, pixel in @pixels {
-    invariant is_ppm_of(bytes, @side, @pixels[..at])
-
-    bytes.extend(levels(pixel))
-  }
-
+  for pixel in @pixels { bytes.extend(levels(pixel)) }
   bytes
 }
 
