@@ -46,8 +46,7 @@ None.
   nearer one is solid too. A voxel is coat if it isn't solid, and the shape is within one voxel of
   its center along x, y or z.
 - A voxel is a whole cube, so two that share only a corner touch, and air passes only through faces.
-- A supplied solid with no voxel's center inside it is refused, but a frame in between may be empty,
-  and then has 0 pieces.
+- A frame between two shapes may be empty, and then has 0 pieces.
 - A scene's numbers are within a million of 0, and its sizes are at least 0.0001, so that voxels can
   be told apart. A solid's name is one word.
 - The search stops early once it has no more changes than its two solids' own counts force. Of

@@ -29,13 +29,16 @@ A morph that tears, such as examples/ball-doughnut.scene, still gets its best at
     Not tear-free. Offending frames: 30
       frame 30: tunnels go from 0 to 1
 
+**The verdict goes by totals, so one hole may shut just as another opens,** and no frame offends.
+
 A tear between two frames is listed too, under the later one, with the first moment that differs:
 
       frame 40: tunnels go from 1 to 2 (briefly, between frames 39 and 40)
 
 Each picture has its own frame's counts, in red while they differ from the first frame's, and a
 timeline with the offending frames in red. There a supplied solid is a gray dot, and a filled form
-is a hollow one. **An earlier run's frame-NNNN.ppm files in the folder are removed.**
+is a hollow one. **An earlier run's frame-NNNN.ppm files in the folder are removed.** A folder that's
+replaced during a run gets only part of the film.
 
 | Option | Default | |
 |-|-|-|
@@ -124,11 +127,14 @@ pictures get no coat.
 
 A voxel is the largest solid's longest side divided by `--grid`. These are the rule's limits:
 - A hole, gap or hollow counts if it's at least four voxels wide. A narrower one may be taken as
-  closed, depending on how it lies on the grid, and under two voxels it usually is.
+  closed, depending on how it lies on the grid, and under two voxels it usually is. A gap or hole
+  that's too fine to count may show in the pictures, with no note.
 - A part counts if it's at least two voxels thick. A thinner wire or speck is counted as the grid
   finds it, and may be broken up or missed: a ring with `tube 0.005` can be 25 pieces and no tunnel.
   A wall is seen down to 1/32 of a voxel, so sharp rims are counted right, unless they taper at only
   a degree or two.
+- A solid with no voxel's center inside it is refused. So one that's thinner than a voxel may be
+  refused or not, by where it lies.
 - A solid is measured, to within a few percent, by what's left after carving. But if a carve cuts
   through a part, and elsewhere clears a corner or an edge of it by less than about 1/2000 of its
   length, that can still count toward the size. The voxels are then larger, and the limits above go
