@@ -37,8 +37,8 @@ A tear between two frames is listed too, under the later one, with the first mom
 
 Each picture has its own frame's counts, in red while they differ from the first frame's, and a
 timeline with the offending frames in red. There a supplied solid is a gray dot, and a filled form
-is a hollow one. **An earlier run's frame-NNNN.ppm files in the folder are removed.** A folder that's
-replaced during a run gets only part of the film.
+is a hollow one. **An earlier run's frame-NNNN.ppm files in the folder are removed.** A folder
+that's replaced during a run gets only part of the film.
 
 | Option | Default | |
 |-|-|-|
@@ -212,9 +212,9 @@ Proved:
   saved. It says "Tear-free" exactly when every frame and checked moment has the same three counts.
   Otherwise it lists every offending frame, in order, and no other. It names each stretch's kept
   alignment and, if several were tried, gives its changes against those as supplied. If it says
-  "Tear-free", it has the note for each stretch whose kept alignment was nudged. The rest of its
+  "Tear-free", it has a note for each stretch whose kept alignment was nudged. The rest of its
   text is only tested, including the shapes' names, the counts that it prints in the table and the
-  verdict, the other notes, the notes' order, and that no nudge's note is out of place.
+  verdict, the notes' words and order, and what other notes there are.
 - **The pictures.** Every frame is saved under its own number. It's drawn from the shape that was
   counted, through the morph's one camera, and its caption has its own number and counts. A paused
   frame reuses its shape's picture, and gets the same bytes as if it were drawn afresh. The drawing

@@ -1,5 +1,4 @@
 // A square of pixels, and its PPM file.
-import arrays
 import shading { Rgb }
 
 pub type Side = Int where 64 <= it <= 4096
@@ -27,8 +26,10 @@ fn header(side: Side) -> Text { "P6\n{side} {side}\n255\n" }
 
 fn levels(pixel: Rgb) -> [u8; 3] {
   shown = pixel.to_srgb()
-  arrays.map([shown.r, shown.g, shown.b], level => u8((level * 255).round().to_int_clamped(0, 255)))
+  [to_byte(shown.r), to_byte(shown.g), to_byte(shown.b)]
 }
+
+fn to_byte(level: F32) -> u8 { u8((level * 255).round().to_int_clamped(0, 255)) }
 
 // Whether this is a PPM file of just these pixels.
 spec fn is_ppm_of(ppm: [u8], side: Side, pixels: [Rgb]) -> Bool {

@@ -56,5 +56,5 @@ check 3 300 scene --size 128 --grid 16 --halfway
 grep -q 'filled dented$' paused
 
 # Going over the whole timeline.
-for number in 1 2 3 4 5 6 7 8 9; do printf 'solid ball%s\n  add ball radius 1\n' $number; done > scene
+printf 'solid ball%d\n  add ball radius 1\n' $(seq 9) > scene
 check 9 1000 scene --size 64 --grid 8 --tilt 0
