@@ -3,8 +3,8 @@
 import random { Rng }
 import server/scenarios { read_file_bytes, run_command }
 import ./geometry { Vec, vec }
-import ./main
-import ./samples { scene_text }
+import ./samples { numbered }
+import ./command/helpers { with_scene }
 
 fn words(v: Vec) -> Text { "{v.x} {v.y} {v.z}" }
 
@@ -35,9 +35,9 @@ test "a scene with flush carves gets all of its frames and a verdict" with scena
   center = vec(rng.float(), rng.float(), rng.float()) * [0.0, 0, 3, 900_000][rng.below(4)]
   solids = [remnant(center, edit rng), "add ring radius 0.8 tube 0.35 at {words(center)}"]
   first = rng.below(2)
-  text = scene_text([solids[first], solids[1 - first]])
+  lines = numbered([solids[first], solids[1 - first]])
   options = "--grid {20 + rng.below(20)} {["", "--halfway"][rng.below(2)]}"
-  scenarios.run(main.main, autostart: false, files: [("in", text)], () => {
+  with_scene(lines, () => {
     ran = run_command("in out --size 64 --tilt 0 --frames 3 --tries 6 {options}")
     expect (ran.exit_code, ran.stderr) == (0, "")
     expect ran.stdout.contains("\nNot tear-free. ")

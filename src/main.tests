@@ -4,19 +4,19 @@ import server/scenarios {
   CommandResult, DiskFault, check_concurrent, read_file, read_file_bytes, run_command,
   set_disk_fault, write_file,
 }
-import ./alignment
 import ./picture { Picture }
-import ./samples { ball, doughnut, scene_text }
-import ./timeline { straight }
-import ./topology { Counts }
-
-// Runs a test's commands on a machine that has a scene in the file "in".
-fn with_scene(text: Str, commands: fn()) {
-  scenarios.run(main, autostart: false, files: [("in", text)], commands)
+import ./command/helpers {
+  expect_report, from_level, middle_and_width, printed_frames, quickly, rows_of, saved_frame,
+  with_scene,
 }
+import ./command/scenes {
+  ball_and_can, ball_and_doughnut, balls_apart, bowl, crossed_rings, lump, plain_doughnut,
+  round_teacup, thin_mug, three_solids,
+}
+import ./samples { ball, doughnut, numbered, scene_text }
 
 test "a morph whose counts never change is called tear-free" with scenarios {
-  with_scene(scene_text([doughnut, "add ring radius 1 tube 0.3 axis y"]), () => {
+  with_scene(numbered([doughnut, "add ring radius 1 tube 0.3 axis y"]), () => {
     stdout = """
       s0 into s1: as supplied
 
@@ -33,7 +33,7 @@ test "a morph whose counts never change is called tear-free" with scenarios {
 }
 
 test "a halfway shape with no hole makes frames offend, though the ends agree" with scenarios {
-  with_scene(scene_text([doughnut, ball, doughnut]), () => {
+  with_scene(numbered([doughnut, ball, doughnut]), () => {
     stdout = """
       s0 into s1: as supplied
       s1 into s2: as supplied
@@ -55,7 +55,7 @@ test "a halfway shape with no hole makes frames offend, though the ends agree" w
 }
 
 test "an empty solid, or too few frames for the solids, is refused" with scenarios {
-  with_scene(scene_text([ball, "", ball]), () => {
+  with_scene(numbered([ball, "", ball]), () => {
     expect run_command("in out --size 64 --grid 8 --frames 2") == CommandResult {
       exit_code: 1,
       stderr: "melt: each solid needs a frame, so --frames must be at least 3\n",
@@ -69,7 +69,7 @@ test "an empty solid, or too few frames for the solids, is refused" with scenari
 }
 
 test "a mistake in the scene exits with 1, and one in the command with 2" with scenarios {
-  with_scene("solid a\nadd ball", () => {
+  with_scene("solid a; add ball", () => {
     expect run_command("in out")
       == CommandResult { exit_code: 1, stderr: "melt: line 2: a ball needs a radius\n" }
     expect run_command("x out")
@@ -78,10 +78,8 @@ test "a mistake in the scene exits with 1, and one in the command with 2" with s
   })
 }
 
-const quickly = "--size 64 --grid 10"
-
 test "a run replaces all of an earlier run's frames, and no other file" with scenarios {
-  with_scene(scene_text([ball, doughnut]), () => {
+  with_scene(numbered([ball, doughnut]), () => {
     expect run_command("in out {quickly} --frames 6").exit_code == 0
     first = read_file_bytes("out/frame-0000.ppm")
     last = read_file_bytes("out/frame-0005.ppm")
@@ -98,7 +96,7 @@ test "a run replaces all of an earlier run's frames, and no other file" with sce
 test "if the disk fails, there's no report, and two runs' frames aren't mixed" with scenarios {
   // The first fault comes as the folder is made, and the second as the first frame is written.
   (fault, frames_left) = each((DiskFault.error, 3), (DiskFault.full, 0))
-  with_scene(scene_text([ball, ball]), () => {
+  with_scene(numbered([ball, ball]), () => {
     frames = [0, 1, 2].map(number => "out/frame-000{number}.ppm")
     others: List<Text> = ["out/frame-00000.ppm", "out/frame-0000.png", "out/old/frame-0000.ppm"]
     for path in frames + others { write_file(path, "earlier") }
@@ -112,7 +110,7 @@ test "if the disk fails, there's no report, and two runs' frames aren't mixed" w
 }
 
 test "a mistake in the scene leaves the earlier frames alone" with scenarios {
-  with_scene(scene_text([ball, ""]), () => {
+  with_scene(numbered([ball, ""]), () => {
     write_file("out/frame-0000.ppm", "earlier")
     expect run_command("in out {quickly}").exit_code == 1
     expect read_file("out/frame-0000.ppm") == "earlier"
@@ -120,8 +118,8 @@ test "a mistake in the scene leaves the earlier frames alone" with scenarios {
 }
 
 test "frames that can't be saved exit with 3, and never replace the scene" with scenarios {
-  text = scene_text([ball, ball])
-  with_scene(text, () => {
+  text = scene_text(numbered([ball, ball]))
+  with_scene(numbered([ball, ball]), () => {
     write_file("out/frame-0000.ppm", text)
     expect run_command("in in {quickly} --frames 2").exit_code == 3
     expect run_command("out/frame-0000.ppm out {quickly} --frames 2").exit_code == 3
@@ -130,7 +128,7 @@ test "frames that can't be saved exit with 3, and never replace the scene" with 
 }
 
 test "a tear that's hidden between frames is in the verdict, and gets no note" with scenarios {
-  with_scene(scene_text([ball, "{ball} at 4 0 0"]), () => {
+  with_scene(numbered([ball, "{ball} at 4 0 0"]), () => {
     ending = """
       Not tear-free. Offending frames: 1
         frame 1: pieces go from 1 to 0 (briefly, between frames 0 and 1)
@@ -139,15 +137,6 @@ test "a tear that's hidden between frames is in the verdict, and gets no note" w
     expect run_command("in out {quickly} --frames 2 --tries 1").stdout.ends_with(ending)
   })
 }
-
-// Checks the whole report on a scene, whose lines are separated by semicolons.
-fn expect_report(lines: Str, options: Str, stdout: Str) {
-  with_scene(lines.replace("; ", "\n"), () => {
-    expect run_command("in out --size 64 {options}") == CommandResult { stdout }
-  })
-}
-
-const bowl = "add ball radius 1; carve ball radius 0.9 at 0 0 0.3"
 
 test "a bowl's sharp rim adds no pieces or tunnels" with scenarios {
   stdout = """
@@ -248,30 +237,9 @@ test "a small piece and a small hollow count" with scenarios {
   expect_report("solid bowl-and-pea; {bowl}; {pea}; solid bubble; {bubble}", "--frames 2", stdout)
 }
 
-// From level the floor is hidden, so whatever isn't the backdrop is the shape or its caption.
-const from_level = "--size 128 --turn 0 --tilt 0"
-const backdrop: List<u8> = [0xf4, 0xf1, 0xea]
-
-// Returns some rows of a picture that's 128 pixels wide, with three bytes for each pixel.
-fn rows_of(ppm: [u8], top: Int, bottom: Int) -> List<u8> {
-  copy ppm.last_items(128 * 128 * 3)[top * 128 * 3..bottom * 128 * 3]
-}
-
-fn saved_frame(number: Int) -> List<u8> {
-  read_file_bytes("out/frame-{number.zero_pad(4)}.ppm") else panic("frame {number} is missing")
-}
-
-// Returns how far across the picture the shape's middle is, and how wide it is, in pixels.
-fn middle_and_width(ppm: [u8]) -> (F64, F64) {
-  pixels = rows_of(ppm, 59, 60).chunks(3).map(pixel => pixel != backdrop)
-  left = pixels.find(true) else return (0, 0)
-  width = pixels.count(is_shape => is_shape)
-  (F64(left) + F64(width) / 2, F64(width))
-}
-
 test "the saved pictures show the alignment that was reported" with scenarios {
   // As supplied, the ball would vanish in between. Center on center, it glides across whole.
-  with_scene(scene_text([ball, "{ball} at 4 0 0"]), () => {
+  with_scene(numbered([ball, "{ball} at 4 0 0"]), () => {
     stdout = run_command("in out {from_level} --grid 12 --frames 6").stdout
     expect stdout.starts_with(
       "s0 into s1: center on center (2 alignments tried; 0 changes, against 2 as supplied)\n"
@@ -287,23 +255,8 @@ test "the saved pictures show the alignment that was reported" with scenarios {
   })
 }
 
-// Reads the frames back from the report's table. A caption shows no alignment, and of a stage it
-// only shows whether it's a supplied solid.
-fn printed_frames(stdout: Str) -> List<Frame> {
-  stdout.lines().filter_map(line => {
-    cells = line.words().list()
-    [_, pieces, tunnels, cavities] =
-      cells.first_items(4).filter_map(cell => cell.to_int()) else return none
-    Frame {
-      stage: if cells.size > 4 { :solid(0) } else { :melting(straight(0), 1, 2) },
-      alignment: alignment.as_supplied,
-      counts: Counts { pieces, tunnels, cavities },
-    }
-  })
-}
-
 test "each saved picture has the caption and timeline of its own row in the report" with scenarios {
-  with_scene(scene_text([doughnut, ball, "{ball}; carve ball radius 0.6"]), () => {
+  with_scene(numbered([doughnut, ball, "{ball}; carve ball radius 0.6"]), () => {
     frames = printed_frames(run_command("in out {from_level} --grid 16 --frames 10").stdout)
     expect frames.size == 10
 
@@ -342,7 +295,7 @@ test "the report's two scores are those of its tables, plus any changes between 
   )
 
   // The three attempts all score differently, so none could pass for another.
-  with_scene(scene_text([doughnut, "add ring at 4 0 0 radius 0.7 tube 0.3; {extra}"]), () => {
+  with_scene(numbered([doughnut, "add ring at 4 0 0 radius 0.7 tube 0.3; {extra}"]), () => {
     command = "in out --size 64 --grid 16 --frames 9 --tries"
     as_supplied = run_command("{command} 1").stdout
     centered = run_command("{command} 3").stdout
@@ -431,17 +384,11 @@ test "a tilted crescent melts, though its carve is flush" with scenarios {
 
 test "two runs into one folder leave one run's frames, and not some of each" with scenarios {
   set_time_limit(120s)
-  with_scene(scene_text([ball, ball]), () => {
-    write_file("other", scene_text([doughnut, doughnut]))
+  with_scene(numbered([ball, ball]), () => {
+    write_file("other", scene_text(numbered([doughnut, doughnut])))
     check_concurrent("in out {quickly} --frames 3", "other out {quickly} --frames 2")
   })
 }
-
-const balls_apart =
-  "solid left; add ball radius 1 at -3 0 0; solid right; add ball radius 1 at 3 0 0"
-
-const crossed_rings =
-  "solid flat; add ring radius 1 tube 0.4; solid upright; add ring radius 1 tube 0.4 axis y"
 
 test "a ball that vanishes between two frames tears" with scenarios {
   stdout = """
@@ -576,7 +523,7 @@ test "a leg that has to tear is scored and listed by its frames alone" with scen
 
 test "a brief tear puts a red tick on the timeline, and leaves the rest of the caption alone"
     with scenarios {
-  with_scene(scene_text([ball, ball, "{ball} at 4 0 0", "{ball} at 4 0 0"]), () => {
+  with_scene(numbered([ball, ball, "{ball} at 4 0 0", "{ball} at 4 0 0"]), () => {
     command = "in out {from_level} --grid 12 --frames 4 --tries"
     expect run_command("{command} 3").stdout.contains("Tear-free")
     whole = List.filled_by(4, number => saved_frame(number))
@@ -592,13 +539,6 @@ test "a brief tear puts a red tick on the timeline, and leaves the rest of the c
     }
   })
 }
-
-const plain_doughnut = "solid doughnut; add ring radius 1 tube 0.4"
-const lump = "add cylinder radius 0.8 height 2; add ring at 1 0 0 radius 0.55 tube 0.14 axis y"
-const thin_mug = "solid mug; {lump}; carve cylinder at 0 0 0.2 radius 0.66 height 2"
-
-const round_teacup = "solid teacup; {ball}; add ring at 1 0 -0.15 radius 0.42 tube 0.1 axis y; "
-  + "carve ball radius 0.85 at 0 0 0.3"
 
 test "a tear-free morph that had to be nudged gets a note" with scenarios {
   set_time_limit(240s)
@@ -845,7 +785,7 @@ test "the pictures show all of a filled form, though it's larger than either sol
   // The rod is cut from 2.8 long to 2.
   rod =
     "add cylinder radius 0.5 height 2.8 axis x; carve cylinder radius 1 height 2 at 1.6 0 0 axis x"
-  with_scene(scene_text([rod, "add ball radius 0.5"]), () => {
+  with_scene(numbered([rod, "add ball radius 0.5"]), () => {
     stdout = run_command("in out {from_level} --grid 16 --frames 3 --halfway").stdout
     expect stdout.starts_with("s0 into s1: by way of filled s0")
 
@@ -859,7 +799,7 @@ test "a filled form that's on no winning route leaves the pictures as they were"
   // Filled, the vase would have a cavity for a moment, and it would have its foot back.
   foot = "carve cylinder radius 2 height 1 at 0 0 -1.3"
   vase = "{ball}; {foot}; carve ball radius 0.5; carve cylinder at 0 0 1 radius 0.35 height 2"
-  with_scene(scene_text([vase, vase]), () => {
+  with_scene(numbered([vase, vase]), () => {
     command = "in out {from_level} --grid 24 --frames 3 --tries 1"
     expect run_command(command).stdout.starts_with("s0 into s1: as supplied\n")
     before = List.filled_by(3, number => saved_frame(number))
@@ -869,10 +809,6 @@ test "a filled form that's on no winning route leaves the pictures as they were"
     expect List.filled_by(3, number => saved_frame(number)) == before
   })
 }
-
-const ball_and_can = "solid ball; {ball}; solid can; add cylinder radius 0.8 height 2.2"
-const three_solids = "{ball_and_can}; solid pea; add ball radius 0.6"
-const ball_and_doughnut = "solid ball; {ball}; solid doughnut; add ring radius 1.15 tube 0.45"
 
 test "the first solid and the last both stay for the pause" with scenarios {
   stdout = """
@@ -1073,7 +1009,7 @@ test "too few frames for the pauses is refused, and the folder is left alone" wi
     ("--pause 1000", "1001 frames, so --frames must be at least 3003"),
   )
 
-  with_scene(three_solids.replace("; ", "\n"), () => {
+  with_scene(three_solids, () => {
     write_file("out/frame-0000.ppm", "earlier")
     expect run_command("in out {options} --grid 24 --tries 1 --size 64")
       == CommandResult { exit_code: 1, stderr: "melt: each solid needs {message}\n" }
@@ -1083,7 +1019,7 @@ test "too few frames for the pauses is refused, and the folder is left alone" wi
 
 test "a pause that's out of range is a wrong option, and --help has the range too" with scenarios {
   pause = each(1001, -1)
-  with_scene(ball_and_can.replace("; ", "\n"), () => {
+  with_scene(ball_and_can, () => {
     ran = run_command("in out --frames 4000 --pause {pause} --grid 24 --tries 1 --size 64")
     expect (ran.exit_code, ran.stdout) == (2, "") and ran.stderr.contains("0 to 1000")
 
@@ -1095,7 +1031,7 @@ test "a pause that's out of range is a wrong option, and --help has the range to
 test "a paused frame's picture differs from the last only in its number and timeline"
     with scenarios {
   dented = "{ball}; carve ball radius 0.6 at 0 -1 0"
-  with_scene(scene_text([dented, "add ring at 1 0 0 radius 1 tube 0.45 axis y"]), () => {
+  with_scene(numbered([dented, "add ring at 1 0 0 radius 1 tube 0.45 axis y"]), () => {
     stdout = run_command("in out --size 128 --grid 16 --frames 11 --pause 2 --halfway").stdout
     expect stdout.contains("    4       1        0         0  filled s0\n")
 

@@ -1,4 +1,6 @@
-// Solids that several modules' tests share.
+// Solids and helpers that several modules' tests share.
+//
+// All the tests write scenes in one shorthand, in which a semicolon ends a line.
 import ./morph { Morph }
 import ./scene
 import ./solids { Solid }
@@ -12,17 +14,18 @@ pub const mug = "add cylinder radius 0.9 height 2; add ring at 1 0 0 radius 0.65
 
 pub const ball = "add ball radius 1"
 
-// `parts` has a semicolon between each two.
-pub fn scene_text(parts: [Str]) -> Text {
-  var text = ""
-  for index, lines in parts { text.add("solid s{index}\n{lines.replace(";", "\n")}\n") }
-  text
+// Returns the scene file that the shorthand stands for.
+pub fn scene_text(lines: Str) -> Text { lines.replace(";", "\n") }
+
+// Returns a scene, in shorthand, whose solids have these parts and are named s0, s1 and so on.
+pub fn numbered(parts: [Str]) -> Text {
+  List.filled_by(parts.size, index => "solid s{index}; {parts[index]}").join("; ")
 }
 
-pub fn solid(parts: Str) -> Solid { scene.parse(scene_text([parts, ball]))[0] }
+pub fn solid(parts: Str) -> Solid { scene.parse(scene_text(numbered([parts, ball])))[0] }
 
 pub fn morph_of(parts: [Str], voxels: Int = 16) -> Morph {
-  Morph(scene.parse(scene_text(parts)), voxels)
+  Morph(scene.parse(scene_text(numbered(parts))), voxels)
 }
 
 // Returns what each frame shows, in a morph of two solids.
