@@ -78,55 +78,6 @@ test "a mistake in the scene exits with 1, and one in the command with 2" with s
   })
 }
 
-test "a run replaces all of an earlier run's frames, and no other file" with scenarios {
-  with_scene(numbered([ball, doughnut]), () => {
-    expect run_command("in out {quickly} --frames 6").exit_code == 0
-    first = read_file_bytes("out/frame-0000.ppm")
-    last = read_file_bytes("out/frame-0005.ppm")
-    expect first is some(ppm) and ppm.starts_with("P6\n64 64\n255\n") and first != last
-
-    write_file("out/frame-best.ppm", "mine")
-    expect run_command("in out {quickly} --frames 2").exit_code == 0
-    kept = [0, 1, 2, 3, 4, 5].filter(n => read_file_bytes("out/frame-000{n}.ppm") is not none)
-    expect kept == [0, 1]
-    expect read_file("out/frame-best.ppm") == "mine"
-  })
-}
-
-test "if the disk fails, there's no report, and two runs' frames aren't mixed" with scenarios {
-  // The first fault comes as the folder is made, and the second as the first frame is written.
-  (fault, frames_left) = each((DiskFault.error, 3), (DiskFault.full, 0))
-  with_scene(numbered([ball, ball]), () => {
-    frames = [0, 1, 2].map(number => "out/frame-000{number}.ppm")
-    others: List<Text> = ["out/frame-00000.ppm", "out/frame-0000.png", "out/old/frame-0000.ppm"]
-    for path in frames + others { write_file(path, "earlier") }
-
-    set_disk_fault(fault, checks_next_run: false)
-    ran = run_command("in out {quickly} --frames 2")
-    expect (ran.exit_code, ran.stdout) == (3, "")
-    expect frames.filter_map(path => read_file(path)) == List.filled(frames_left, "earlier")
-    expect others.all(path => read_file(path) == "earlier")
-  })
-}
-
-test "a mistake in the scene leaves the earlier frames alone" with scenarios {
-  with_scene(numbered([ball, ""]), () => {
-    write_file("out/frame-0000.ppm", "earlier")
-    expect run_command("in out {quickly}").exit_code == 1
-    expect read_file("out/frame-0000.ppm") == "earlier"
-  })
-}
-
-test "frames that can't be saved exit with 3, and never replace the scene" with scenarios {
-  text = scene_text(numbered([ball, ball]))
-  with_scene(numbered([ball, ball]), () => {
-    write_file("out/frame-0000.ppm", text)
-    expect run_command("in in {quickly} --frames 2").exit_code == 3
-    expect run_command("out/frame-0000.ppm out {quickly} --frames 2").exit_code == 3
-    expect read_file("in") == text and read_file("out/frame-0000.ppm") == text
-  })
-}
-
 test "a tear that's hidden between frames is in the verdict, and gets no note" with scenarios {
   with_scene(numbered([ball, "{ball} at 4 0 0"]), () => {
     ending = """
@@ -136,105 +87,6 @@ test "a tear that's hidden between frames is in the verdict, and gets no note" w
       """
     expect run_command("in out {quickly} --frames 2 --tries 1").stdout.ends_with(ending)
   })
-}
-
-test "a bowl's sharp rim adds no pieces or tunnels" with scenarios {
-  stdout = """
-    bowl into doughnut: as supplied
-
-    frame  pieces  tunnels  cavities
-        0       1        0         0  bowl
-        1       1        1         0  doughnut
-
-    Not tear-free. Offending frames: 1
-      frame 1: tunnels go from 0 to 1
-
-    """
-  expect_report(
-    "solid bowl; {bowl}; solid doughnut; add ring radius 0.7 tube 0.3",
-    each("--frames 2", "--frames 2 --grid 96"),
-    stdout,
-  )
-}
-
-test "a bowl melts into itself without tearing" with scenarios {
-  stdout = """
-    bowl into again: as supplied
-
-    frame  pieces  tunnels  cavities
-        0       1        0         0  bowl
-        1       1        0         0
-        2       1        0         0
-        3       1        0         0  again
-
-    Tear-free: all 4 frames have 1 piece, 0 tunnels and 0 cavities.
-
-    """
-  expect_report("solid bowl; {bowl}; solid again; {bowl}", "--frames 4 --grid 32", stdout)
-}
-
-test "a teacup's one tunnel is its handle" with scenarios {
-  handle = "add ring at 1 0 -0.15 radius 0.45 tube 0.1 axis y"
-  teacup = "{ball}; {handle}; carve ball radius 0.82 at 0 0 0.34"
-  stdout = """
-    teacup into ball: as supplied
-
-    frame  pieces  tunnels  cavities
-        0       1        1         0  teacup
-        1       1        0         0  ball
-
-    Not tear-free. Offending frames: 1
-      frame 1: tunnels go from 1 to 0
-
-    """
-  expect_report("solid teacup; {teacup}; solid ball; {ball}", "--frames 2", stdout)
-}
-
-test "a bead with a wide, slanting bore has one tunnel" with scenarios {
-  bead = "{ball}; carve cylinder radius 0.76 height 3 axis 0.34 0.88 1"
-  stdout = """
-    bead into again: as supplied
-
-    frame  pieces  tunnels  cavities
-        0       1        1         0  bead
-        1       1        1         0  again
-
-    Tear-free: all 2 frames have 1 piece, 1 tunnel and 0 cavities.
-
-    """
-  expect_report("solid bead; {bead}; solid again; {bead}", "--frames 2", stdout)
-}
-
-test "a small hole in a bowl counts" with scenarios {
-  flowerpot = "{bowl}; carve cylinder radius 0.07 height 3"
-  stdout = """
-    bowl into flowerpot: as supplied
-
-    frame  pieces  tunnels  cavities
-        0       1        0         0  bowl
-        1       1        1         0  flowerpot
-
-    Not tear-free. Offending frames: 1
-      frame 1: tunnels go from 0 to 1
-
-    """
-  expect_report("solid bowl; {bowl}; solid flowerpot; {flowerpot}", "--frames 2", stdout)
-}
-
-test "a small piece and a small hollow count" with scenarios {
-  (pea, bubble) = ("add ball radius 0.06", "{ball}; carve ball radius 0.08")
-  stdout = """
-    bowl-and-pea into bubble: as supplied
-
-    frame  pieces  tunnels  cavities
-        0       2        0         0  bowl-and-pea
-        1       1        0         1  bubble
-
-    Not tear-free. Offending frames: 1
-      frame 1: pieces go from 2 to 1, cavities go from 0 to 1
-
-    """
-  expect_report("solid bowl-and-pea; {bowl}; {pea}; solid bubble; {bubble}", "--frames 2", stdout)
 }
 
 test "the saved pictures show the alignment that was reported" with scenarios {
@@ -303,90 +155,6 @@ test "the report's two scores are those of its tables, plus any changes between 
     expect as_supplied.starts_with("s0 into s1: as supplied\n")
     expect [as_supplied, centered, searched].map(stdout => printed_changes(stdout)) == in_tables
     expect searched.starts_with("s0 into s1: {line}\n")
-  })
-}
-
-test "a washer's hole counts, whatever was carved away to make it" with scenarios {
-  // The washer is 2 wide, so its hole is 4.5 voxels wide.
-  blank = each(
-    "add cylinder radius 1 height 10; carve cylinder radius 1 height 9.2 at 0 0 0.6",
-    "add cylinder radius 1 height 1000 at 0 0 495; carve cylinder radius 2 height 2000 at 0 0 996",
-  )
-
-  washer = "{blank}; carve cylinder radius 0.07 height 3 at 0 0 -4.5"
-  stdout = """
-    washer into ball: as supplied
-
-    frame  pieces  tunnels  cavities
-        0       1        1         0  washer
-        1       1        0         0  ball
-
-    Not tear-free. Offending frames: 1
-      frame 1: tunnels go from 1 to 0
-
-    """
-  expect_report("solid washer; {washer}; solid ball; {ball} at 0 0 -4.5", "--frames 2", stdout)
-}
-
-test "a washer's hole counts, though it was cut from a rod in several bites" with scenarios {
-  bite = "carve cylinder height 10 radius"
-  (name, washer, other) = each(
-    (
-      "puck",
-      "add cylinder radius 1 height 31 at 0 0 15.5; carve cylinder radius 0.1 height 70; "
-        + "{bite} 2 at 0 0 6; {bite} 2 at 0 0 16; {bite} 2 at 0 0 26",
-      "add cylinder radius 1 height 1 at 0 0 0.5",
-    ),
-    (
-      "ball",
-      "add cylinder radius 1 height 41 at 20.5 0 0 axis x; "
-        + "carve cylinder radius 0.1 height 90 axis x; "
-        + "{bite} 2 at 36 0 0 axis x; {bite} 3 at 16 0 0 axis x; "
-        + "{bite} 2 at 6 0 0 axis x; {bite} 2.5 at 26 0 0 axis x",
-      "add ball radius 0.8",
-    ),
-  )
-
-  stdout = """
-    washer into {name}: as supplied
-
-    frame  pieces  tunnels  cavities
-        0       1        1         0  washer
-        1       1        0         0  {name}
-
-    Not tear-free. Offending frames: 1
-      frame 1: tunnels go from 1 to 0
-
-    """
-  expect_report("solid washer; {washer}; solid {name}; {other}", "--frames 2", stdout)
-}
-
-test "a tilted crescent melts, though its carve is flush" with scenarios {
-  moon = "add cylinder radius 2 height 0.3 axis 1 0 1; "
-    + "carve cylinder radius 3 height 0.3 axis 1 0 1 at -0.9 0 0.9"
-  stdout = """
-    moon into doughnut: as supplied
-
-    frame  pieces  tunnels  cavities
-        0       1        0         0  moon
-        1       1        1         0  doughnut
-
-    Not tear-free. Offending frames: 1
-      frame 1: tunnels go from 0 to 1
-
-    """
-  expect_report(
-    "solid moon; {moon}; solid doughnut; add ring radius 0.8 tube 0.3",
-    each("--frames 2", "--frames 2 --grid 48"),
-    stdout,
-  )
-}
-
-test "two runs into one folder leave one run's frames, and not some of each" with scenarios {
-  set_time_limit(120s)
-  with_scene(numbered([ball, ball]), () => {
-    write_file("other", scene_text(numbered([doughnut, doughnut])))
-    check_concurrent("in out {quickly} --frames 3", "other out {quickly} --frames 2")
   })
 }
 

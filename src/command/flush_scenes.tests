@@ -2,9 +2,9 @@
 // a face where it was carved away, far from what's left of the solid.
 import random { Rng }
 import server/scenarios { read_file_bytes, run_command }
-import ./geometry { Vec, vec }
-import ./samples { numbered }
-import ./command/helpers { with_scene }
+import ../geometry { Vec, vec }
+import ../samples { numbered }
+import ./helpers { with_scene }
 
 fn words(v: Vec) -> Text { "{v.x} {v.y} {v.z}" }
 
