@@ -1,5 +1,5 @@
 // The command's options, messages and exit codes. The folder command/ has its other tests.
-import server/scenarios { CommandResult, read_file, run_command, write_file }
+import server/scenarios { CommandResult, read_file, read_file_bytes, run_command, write_file }
 import ./samples { ball, numbered }
 import ./command/helpers { with_scene }
 import ./command/scenes { ball_and_can, three_solids }
@@ -25,6 +25,30 @@ test "a mistake in the scene exits with 1, and one in the command with 2" with s
     expect run_command("x out")
       == CommandResult { exit_code: 2, stderr: "melt: \"x\": no such file or folder\n" }
     expect run_command("in out --size 64 --grid 7").exit_code == 2
+  })
+}
+
+test "a scene that's wrong or missing is refused with its reason, and saves no frame"
+    with scenarios {
+  (lines, path, exit_code, message) = each(
+    (
+      "# The ring lacks a size.; solid ball; {ball}; ; solid doughnut; add ring radius 1",
+      "in",
+      1,
+      "line 6: a ring needs a tube",
+    ),
+    (
+      "solid ball; {ball}; solid ghost; {ball}; carve ball radius 1",
+      "in",
+      1,
+      "ghost has no voxels: nothing of it is left, or it needs a larger --grid",
+    ),
+    (ball_and_can, "missing.scene", 2, "\"missing.scene\": no such file or folder"),
+  )
+
+  with_scene(lines, () => {
+    expect run_command("{path} out") == CommandResult { exit_code, stderr: "melt: {message}\n" }
+    expect read_file_bytes("out/frame-0000.ppm") is none
   })
 }
 

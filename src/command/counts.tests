@@ -178,3 +178,30 @@ test "a tilted crescent melts, though its carve is flush" with scenarios {
     stdout,
   )
 }
+
+test "a hollow ball keeps its cavity as its wall thins" with scenarios {
+  lines = """
+    # Each has one hollow.
+
+    solid thick
+      color d8574f
+      add ball radius 1
+      carve ball radius 0.4  # the hollow
+    solid thin
+      add ball radius 1
+      carve ball radius 0.7
+    """
+  stdout = """
+    thick into thin: as supplied
+
+    frame  pieces  tunnels  cavities
+        0       1        0         1  thick
+        1       1        0         1
+        2       1        0         1
+        3       1        0         1  thin
+
+    Tear-free: all 4 frames have 1 piece, 0 tunnels and 1 cavity.
+
+    """
+  expect_report(lines, "--frames 4 --grid 24 --turn -120 --tilt -30", stdout)
+}

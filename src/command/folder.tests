@@ -1,6 +1,7 @@
 // What a run does to the user's folder, and what it leaves alone.
 import server/scenarios {
-  DiskFault, check_concurrent, read_file, read_file_bytes, run_command, set_disk_fault, write_file,
+  CommandResult, DiskFault, check_concurrent, read_file, read_file_bytes, run_command,
+  set_disk_fault, write_file,
 }
 import ../samples { ball, doughnut, numbered, scene_text }
 import ./helpers { quickly, with_scene }
@@ -59,5 +60,31 @@ test "frames that can't be saved exit with 3, and never replace the scene" with 
     expect run_command("in in {quickly} --frames 2").exit_code == 3
     expect run_command("out/frame-0000.ppm out {quickly} --frames 2").exit_code == 3
     expect read_file("in") == text and read_file("out/frame-0000.ppm") == text
+  })
+}
+
+test "a scene that's named like a frame is refused in its own folder, and melts into another"
+    with scenarios {
+  lines = "solid ball; {ball}; solid pea; add ball radius 0.5"
+  stdout = """
+    ball into pea: as supplied
+
+    frame  pieces  tunnels  cavities
+        0       1        0         0  ball
+        1       1        0         0  pea
+
+    Tear-free: all 2 frames have 1 piece, 0 tunnels and 0 cavities.
+
+    """
+  with_scene(lines, () => {
+    write_file("out/frame-0001.ppm", scene_text(lines))
+    options = "--frames 2 --grid 16 --size 64"
+    expect run_command("out/frame-0001.ppm out {options}") == CommandResult {
+      exit_code: 3,
+      stderr: "melt: the scene is named like a frame, and would be replaced\n",
+    }
+
+    expect read_file_bytes("out/frame-0000.ppm") is none
+    expect run_command("out/frame-0001.ppm elsewhere {options}") == CommandResult { stdout }
   })
 }

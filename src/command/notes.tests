@@ -106,3 +106,28 @@ test "a tear-free morph that had to be nudged gets a note" with scenarios {
     """
   expect_report("{plain_doughnut}; {thin_mug}", "--frames 8 --grid 48", stdout)
 }
+
+test "a note on a finer grid comes once for a paused solid, before one on too few frames"
+    with scenarios {
+  bead = "solid bead; add ball radius 1; carve cylinder radius 0.125 height 3"
+  stdout = """
+    bead into doughnut: as supplied
+
+    frame  pieces  tunnels  cavities
+        0       1        0         0  bead
+        1       1        0         0  bead
+        2       1        1         0  doughnut
+        3       1        1         0  doughnut
+
+    Not tear-free. Offending frames: 2
+      frame 2: tunnels go from 0 to 1
+    Note: on a grid twice as fine, bead has 1 piece, 1 tunnel and 0 cavities. Try a larger --grid.
+    Note: bead into doughnut has too few frames to try going by way of filled bead.
+
+    """
+  expect_report(
+    "{bead}; solid doughnut; add ring radius 0.7 tube 0.3",
+    "--halfway --frames 4 --pause 1 --grid 16",
+    stdout,
+  )
+}

@@ -62,6 +62,23 @@ test "a leg that has to tear is scored and listed by its frames alone" with scen
   )
 }
 
+test "an empty frame has 0 pieces, and both it and the next frame offend" with scenarios {
+  stdout = """
+    left into right: as supplied
+
+    frame  pieces  tunnels  cavities
+        0       1        0         0  left
+        1       0        0         0
+        2       1        0         0  right
+
+    Not tear-free. Offending frames: 1, 2
+      frame 1: pieces go from 1 to 0
+      frame 2: pieces go from 0 to 1
+
+    """
+  expect_report(balls_apart, "--frames 3 --grid 24 --tries 1", stdout)
+}
+
 test "a ball that vanishes between two frames tears" with scenarios {
   stdout = """
     left into right: as supplied
