@@ -33,7 +33,7 @@ test "the face that was carved from a cup's mouth is forgotten" {
   expect cup.distance(vec(0, 0, 3.4)).is_near(2.5, 3 * spacing)
 }
 
-test "so is the seam between two stacked parts" {
+test "the seam between two stacked parts is forgotten" {
   stack = measured("add cylinder radius 1 height 2; add cylinder at 0 0 1.99 radius 1 height 2")
   expect stack.distance(vec(0, 0, 0.995)).is_near(-1, 2 * spacing)
 }
@@ -61,7 +61,7 @@ test "a speck that the grid misses is no deeper than it really is" {
   expect field.distance(vec(4, 0, 0)).is_near(-0.01, 1e-9)
 }
 
-test "nor is a bubble that it misses any wider" {
+test "a bubble that the grid misses is no wider than it really is" {
   field = measured("{samples.ball}; carve ball radius 0.01")
   expect field.distance(geometry.origin).is_near(0.01, 1e-9)
 }

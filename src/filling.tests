@@ -55,7 +55,7 @@ test "a filled form is at most one and a half times as long as its solid" {
   expect (lines_left_out("{rod}; {cut}") == [3]) == goes
 }
 
-test "the limit goes by the solid, and not by what has been filled so far" {
+test "the limit on a filled form's length goes by the solid, and not by what has been filled so far" {
   // Either cut can go from a rod that's then 2.8 long, but not both.
   cut = "carve cylinder radius 1 height 2 at 0 0"
   expect lines_left_out("add cylinder radius 0.5 height 3.6; {cut} 2; {cut} -2") == [4]

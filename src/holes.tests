@@ -25,9 +25,11 @@ test "drilled holes are found, the widest first" {
   expect found.map(hole => hole.center.x.round()) == [-1.0, 1.0]
 }
 
-test "a ball and a cup have none" { expect holes_in(each(samples.ball, samples.cup)).is_empty() }
+test "a ball and a cup have no holes" {
+  expect holes_in(each(samples.ball, samples.cup)).is_empty()
+}
 
-test "a sharp rim has none, though rays may slip through it" {
+test "a sharp rim has no holes, though rays may slip through it" {
   (hollow, lift) = each((0.9, 0.3), (0.82, 0.34), (0.9, 0.2), (0.95, 0.15))
   at = each(vec(0, 0, 1), vec(0.6, 0, 0.8), vec(1, 2, 2) / 3) * lift
   expect holes_in("{samples.ball}; carve ball radius {hollow} at {at.x} {at.y} {at.z}").is_empty()

@@ -108,7 +108,7 @@ fn Line.bite(self, start: F64, end: F64, edit rng: Rng) -> List<Text> {
   })
 }
 
-test "nor has a rod that was carved away in any number of bites, in any order" {
+test "a rod carved away in any number of bites, in any order, leaves the size of a voxel alone" {
   bites = each(2, 3, 4, 7, 40)
   var rng = random.new(each(0..4) + 4 * bites)
   for round in 0..6 {

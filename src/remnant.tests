@@ -24,7 +24,7 @@ test "a wall that a carve leaves is in the bounds, however thin it is" {
   expect solid.clearance(point) < 0 and solid.bounds().contains_point(point)
 }
 
-test "and so is one between two slanting carves" {
+test "a thin wall between two slanting carves is in the bounds" {
   (wall, axis) = (each(0.01, 1e-6, 1e-12), vec(0.6, 0, 0.8))
   solid = samples.solid(samples.ball)
   bites = [-1, 1 + wall].map(along => {
@@ -34,7 +34,7 @@ test "and so is one between two slanting carves" {
   expect bounds(solid.parts[0], bites).contains_point(vec(0, 0.99, 0) + axis * (wall / 2))
 }
 
-test "and so is one anywhere among carves that otherwise meet end to end, in any order" {
+test "a thin wall among carves that otherwise meet end to end, in any order, is in the bounds" {
   (wall, after) = (each(0.01, 1e-6, 1e-12), each(0..6))
   var bites = List.filled_by(7, at => {
     "carve cylinder radius 2 height 2 at 0 0 {F64(2 * at - 6) + if at > after { wall } else { 0 }}"
@@ -47,7 +47,7 @@ test "and so is one anywhere among carves that otherwise meet end to end, in any
   expect solid.clearance(point) < 0 and solid.bounds().contains_point(point)
 }
 
-test "and so is the collar that a narrower carve leaves among them" {
+test "the collar that a narrower carve leaves between two wide ones is in the bounds" {
   height = each(1.0, 0.001)
   bite = "carve cylinder radius 2 height 5 at 0 0"
   solid = samples.solid(

@@ -14,7 +14,7 @@ fn counts_of(layers: [Str]) -> (Int, Int, Int) {
   (counts.pieces, counts.tunnels, counts.cavities)
 }
 
-test "shapes drawn by hand" {
+test "shapes that are drawn by hand get their counts" {
   expect counts_of(["."]) == (0, 0, 0)
   expect counts_of(["#"]) == (1, 0, 0)
   expect counts_of(["#.#"]) == (2, 0, 0)
@@ -39,7 +39,7 @@ test "what the coat joins, plugs or fills isn't counted" {
   expect counts_of(["####### #+.#.+# #######"]) == (1, 2, 0)
 }
 
-test "nor is what the coat alone makes" {
+test "what the coat alone makes isn't counted" {
   expect counts_of(["#.+"]) == (1, 0, 0)
   expect counts_of(["#+# #.# ###"]) == (1, 0, 0)
   expect counts_of(["### ### ###", "### #.# ###", "### #+# ###"]) == (1, 0, 0)
@@ -149,7 +149,7 @@ test "the counts agree with homology, on blocks of noise from sparse to dense" {
   expect totals.all(total => total >= 10)
 }
 
-test "and so they do with a coat of noise, from patchy to thick" {
+test "the counts agree with homology under a coat of noise, from patchy to thick" {
   set_time_limit(120s)
   var rng = random.new(2), partly_lost = [0, 0, 0]
   for round in 0..270 {
