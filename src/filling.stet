@@ -1,6 +1,6 @@
 // Makes a solid's filled form, which is the solid without the carves that its counts don't need.
 import ./field { Field }
-import ./geometry { Bounds }
+import ./geometry { longest_side }
 import ./morph { Shape }
 
 // `left_out` has the scene's lines for the carves that went, in rising order.
@@ -54,5 +54,3 @@ pub fn fill(field: Field, spacing: F64) -> Filled? {
   measured = Field.measure(kept, bounds, spacing) else panic("it has all of its solid's voxels")
   Filled { field: measured, left_out: left_out.sorted() }
 }
-
-fn longest_side(box: Bounds) -> F64 { box.size().max_abs_component() }

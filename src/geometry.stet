@@ -15,6 +15,8 @@ pub fn box_around(center: Vec, reach: Vec) -> Bounds {
   Bounds { low: center - reach, high: center + reach }
 }
 
+pub fn longest_side(box: Bounds) -> F64 { box.size().max_abs_component() }
+
 // Returns what's in both boxes, which may be empty.
 pub fn overlap(a: Bounds, b: Bounds) -> Bounds {
   both = Bounds { low: a.low.max(b.low), high: a.high.min(b.high) }

@@ -35,7 +35,7 @@ pub fn Morph.new(solids: Solids, voxels: Int) -> Morph {
   bounds = solids.map(solid => solid.bounds())
   var longest: F64 = 0
   for box in bounds {
-    if not box.is_empty() { longest = max(longest, box.size().max_abs_component()) }
+    if not box.is_empty() { longest = max(longest, geometry.longest_side(box)) }
   }
 
   spacing = longest / F64(voxels)

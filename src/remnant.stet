@@ -1,7 +1,7 @@
 // Finds a snug box around what carving leaves of one added part. The size of a voxel comes from it,
 // so it mustn't reach out to anything that's gone, nor cut off a wall or a wire, however thin.
 import ./faces { Face }
-import ./geometry { Bounds, Vec, nowhere, vec }
+import ./geometry { Bounds, Vec, longest_side, nowhere, vec }
 import ./solids { Part }
 
 // Two faces that are within `rounding` of each other are flush.
@@ -29,8 +29,6 @@ pub fn bounds(part: Part, later: [Part]) -> Bounds {
     if box.is_empty() or longest_side(box) >= 0.8 * before { return box }
   }
 }
-
-fn longest_side(box: Bounds) -> F64 { box.size().max_abs_component() }
 
 fn Remnant.new(part: Part, carves: [Part]) -> Remnant {
   var all = part.bounds()

@@ -52,8 +52,7 @@ pub fn draw(shape: Shape, camera: Camera, side: Side) -> Picture {
 fn measure_for_light(shape: Shape, camera: Camera, side: Side) -> Distances? {
   bounds = shape.bounds()
   if bounds.is_empty() { return none }
-  longest = bounds.size().max_abs_component()
-  spacing = max(longest / 80, camera.span / F64(min(side / 2, 160)))
+  spacing = max(geometry.longest_side(bounds) / 80, camera.span / F64(min(side / 2, 160)))
   Distances.measure(bounds.expand(8 * spacing), spacing, point => shape.distance(point))
 }
 

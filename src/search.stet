@@ -2,6 +2,7 @@
 import parallel
 import random
 import ./alignment { Alignment }
+import ./geometry
 import ./guesses { Guess }
 import ./morph { Morph }
 import ./timeline { Ends, Stretch }
@@ -156,7 +157,7 @@ pub fn align(morph: Morph, ends: Ends, steps: Size, tries: Tries) -> Search {
 
   // At least half of the tries are left for nudging.
   obvious = guesses.first_guesses(from, to, morph.spacing, tries.ceil_div(2))
-  size = to.bounds.size().max_abs_component()
+  size = geometry.longest_side(to.bounds)
 
   between = parallel.filled_by(
     stretch.last() - 1,

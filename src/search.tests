@@ -1,4 +1,3 @@
-import ./geometry
 import ./samples { ball, doughnut, morph_of }
 import ./timeline { straight }
 
