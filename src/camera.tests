@@ -2,7 +2,6 @@ import math { pi }
 import ./alignment { Alignment }
 import ./random_morphs
 import ./samples
-import ./timeline { Stage, straight }
 
 // Whether a point is above the floor, and in the picture between the frame's number and its counts.
 fn Camera.shows(self, point: Vec) -> Bool {
@@ -26,8 +25,8 @@ test "a wire that's too thin to have a voxel stays in the picture as it swings r
   wire = "add cylinder radius 0.005 height 6 axis x at"
   morph = samples.morph_of(["{samples.ball}; {wire} 3 0 0", "{samples.ball}; {wire} -3 0 0"])
   alignment = Alignment { turn: vec(0, -pi, 0) }
-  stages: List<Stage> = [:solid(0), :melting(straight(0), 1, 2), :solid(1)]
-  frames = stages.map(stage => Frame { stage, alignment, counts: morph.counts(stage, alignment) })
+  stages = samples.stages_of(3)
+  frames = samples.counted_frames(morph, stages, alignment)
 
   tip = vec(0, 0, 5.9)
   expect morph.shape(stages[1], alignment).distance(tip) < 0

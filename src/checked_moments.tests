@@ -6,7 +6,7 @@ import ./film
 import ./guesses { Guess }
 import ./morph { Morph }
 import ./report
-import ./samples { morph_of }
+import ./samples { morph_of, random_vec }
 import ./timeline { straight }
 import ./topology { Counts }
 
@@ -125,8 +125,9 @@ pub fn nudge_notes(legs: [Text], offending: [Text]) -> List<Text> {
 
 // Returns a ball, a ring, a hollow ball or a pair of balls, somewhere near the origin.
 fn random_solid(kind: Int, edit rng: Rng) -> Text {
-  (x, y, z) = (2 * rng.float() - 1, 2 * rng.float() - 1, 2 * rng.float() - 1)
-  axis = "{rng.float() - 0.5} {rng.float() - 0.5} {rng.float() - 0.5}"
+  center = random_vec(edit rng) * 2 - 1
+  (x, y, z) = (center.x, center.y, center.z)
+  axis = samples.words(random_vec(edit rng) - 0.5)
   match kind {
     0 => "add ball radius 1 at {2 * x} {y} {z}"
     1 => "add ring radius 1 tube 0.35 at {x} {y} {z} axis {axis}"

@@ -3,10 +3,9 @@
 import random
 import ./alignment { Alignment }
 import ./doubts
-import ./film { Film, Frame }
-import ./geometry { Vec, vec }
-import ./samples
-import ./timeline { Stage, straight }
+import ./film { Film }
+import ./geometry { Vec }
+import ./samples { random_vec, words }
 import ./topology { Counts }
 
 table Kind | pieces: Size | tunnels: Size | cavities: Size {
@@ -30,39 +29,40 @@ table Kind | pieces: Size | tunnels: Size | cavities: Size {
   shell    | 1            | 0             | 1
 }
 
-fn words(v: Vec) -> Text { "{v.x.to_fixed(6)} {v.y.to_fixed(6)} {v.z.to_fixed(6)}" }
+fn placed(center: Vec) -> Text { "at {words(center, places: 6)}" }
+fn aimed(axis: Vec) -> Text { "axis {words(axis, places: 6)}" }
 
 // Returns the parts of a solid about `center`, whose own axis is `axis`. `share` is from 0 to 1.
 fn parts_of(kind: Kind, center: Vec, axis: Vec, share: F64, voxel: F64) -> Text {
   side = axis.unit_perpendicular() else panic("an axis has length 1")
-  at = "at {words(center)}"
+  at = placed(center)
   ball = "add ball radius 1 {at}"
-  along = "{at} axis {words(axis)}"
+  along = "{at} {aimed(axis)}"
 
   // The rim of a bowl is from 5 to 40 degrees.
   hollow = 0.95 - 0.25 * share
-  bowl = "carve ball radius {hollow} at {words(center + axis * (0.1 + 0.5 * share))}"
+  bowl = "carve ball radius {hollow} {placed(center + axis * (0.1 + 0.5 * share))}"
   match kind {
     :bowl => "{ball}; {bowl}"
     :teacup => {
-      place = "at {words(center + side - axis * 0.15)} axis {words(axis.cross(side))}"
+      place = "{placed(center + side - axis * 0.15)} {aimed(axis.cross(side))}"
       "{ball}; add ring radius 0.5 tube 0.1 {place}; {bowl}"
     }
     :bead => "{ball}; carve cylinder radius {0.6 + 0.37 * share} height 3 {along}"
     :bubble => {
-      "{ball}; carve ball radius {hollow} at {words(center + axis * (1 - hollow - voxel / 8))}"
+      "{ball}; carve ball radius {hollow} {placed(center + axis * (1 - hollow - voxel / 8))}"
     }
-    :snowman => "{ball}; add ball radius 1 at {words(center + axis * (1.9 + 0.1 * share))}"
+    :snowman => "{ball}; add ball radius 1 {placed(center + axis * (1.9 + 0.1 * share))}"
     :rattle => {
-      inner = "add ball radius 0.6 at {words(center + axis * (0.2 + 0.1 * share))}"
+      inner = "add ball radius 0.6 {placed(center + axis * (0.2 + 0.1 * share))}"
       "{ball}; carve ball radius 0.8 {at}; {inner}"
     }
     :egg_cup =>
-      "{ball}; {bowl}; add ball radius 0.6 at {words(center - axis * (0.26 - 0.75 * share))}"
+      "{ball}; {bowl}; add ball radius 0.6 {placed(center - axis * (0.26 - 0.75 * share))}"
     :pinhole => "{ball}; {bowl}; carve cylinder radius {2 * voxel} height 3 {along}"
     :slit => "{ball}; carve cylinder radius 2 height {4 * voxel} {along}"
-    :pocket => "{ball}; carve ball radius {2 * voxel} at {words(center + axis * (share / 2))}"
-    :pea => "{ball}; {bowl}; add ball radius {voxel} at {words(center + axis * 0.4)}"
+    :pocket => "{ball}; carve ball radius {2 * voxel} {placed(center + axis * (share / 2))}"
+    :pea => "{ball}; {bowl}; add ball radius {voxel} {placed(center + axis * 0.4)}"
     :wire => "add ring radius {1 - voxel} tube {voxel} {along}"
     :shell => "{ball}; carve ball radius {1 - 2 * voxel} {at}"
   }
@@ -75,7 +75,7 @@ test "solids get their true counts, supplied or blended, and raise no doubt" {
   var rng = random.new(Int(kind))
   for round in 0..8 {
     // A wall that lies along the grid's planes is the hardest to see, so some axes are upright.
-    slant = vec(rng.float(), rng.float(), rng.float()) - 0.5
+    slant = random_vec(edit rng) - 0.5
     axis = if round % 4 == 0 { geometry.up } else { slant.normalize() else geometry.up }
     (share, voxels) = (rng.float(), 32 + rng.below(9))
     (from, to) = (slant * 3, slant * -2)
@@ -83,14 +83,8 @@ test "solids get their true counts, supplied or blended, and raise no doubt" {
     morph = samples.morph_of([parts[0], parts[1]], voxels)
 
     // The solid glides across the grid, so every frame is the same solid in a new place.
-    stages: List<Stage> = [
-      :solid(0),
-      :melting(straight(0), 1, 3),
-      :melting(straight(0), 2, 3),
-      :solid(1),
-    ]
     alignment = Alignment { from, to }
-    frames = stages.map(stage => Frame { stage, alignment, counts: morph.counts(stage, alignment) })
+    frames = samples.counted_frames(morph, samples.stages_of(4), alignment)
     for frame in frames { expect (parts[0], frame.counts) == (parts[0], truth) }
     expect doubts.find(morph, Film { legs: [], frames }).is_empty()
   }

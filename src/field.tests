@@ -1,6 +1,6 @@
 import random
 import ./geometry { vec }
-import ./samples
+import ./samples { random_vec }
 
 const spacing: F64 = 0.1
 
@@ -13,7 +13,7 @@ fn measured(parts: Str) -> Field { field_of(parts) else panic("the solid has vox
 
 fn scattered_points() -> List<Vec> {
   var rng = random.new(7)
-  List.filled_by(4000, _ => vec(rng.float(), rng.float(), rng.float()) * 5 - 2.5)
+  List.filled_by(4000, _ => random_vec(edit rng) * 5 - 2.5)
 }
 
 test "a single part's exact distances are kept" {

@@ -8,7 +8,7 @@ import ./geometry { vec }
 import ./grid { Grid }
 import ./morph { Morph }
 import ./report
-import ./samples { morph_of, solid }
+import ./samples { morph_of, random_vec, solid }
 import ./topology { Counts }
 
 // This ends every scene. It's longer than any filled form, so the voxel is always the same.
@@ -136,8 +136,7 @@ fn plain_leg(a: Form, b: Form, first: Int, last: Int, tries: Int, pause: Int) ->
 fn random_parts(edit rng: Rng) -> List<Text> {
   var parts: List<Text> = [["add ball radius 1", "add cylinder radius 0.8 height 2"][rng.below(2)]]
   for _ in 0..rng.below(5) {
-    toward = vec(rng.float() - 0.5, rng.float() - 0.5, rng.float() - 0.5).normalize_or_zero()
-    side = "{toward.x} {toward.y} {toward.z}"
+    side = samples.words((random_vec(edit rng) - 0.5).normalize_or_zero())
     parts.push(match rng.below(7) {
       0 | 1 => "carve ball radius 0.6 at {side}"
       2 => "carve cylinder radius 0.45 height 4 axis {side}"
@@ -218,7 +217,7 @@ test "a random solid's filled form has its counts, holds all of it, and is withi
     some(form) = filled else continue
     expect morph.counts(:filled(index), as_supplied) == morph.counts(:solid(index), as_supplied)
     for _ in 0..2000 {
-      point = vec(rng.float(), rng.float(), rng.float()) * 3 - 1.5
+      point = random_vec(edit rng) * 3 - 1.5
       is_in_form = form.field.solid.clearance(point) < 0
       if morph.fields[index].solid.clearance(point) < 0 { expect is_in_form }
       if is_in_form { expect form.field.bounds.contains_point(point) }

@@ -1,8 +1,8 @@
 // Draws many ways to add something and carve it away again. What's left is always the same puck,
 // so its voxels have to be the same size too.
 import random { Rng }
-import ./geometry { Vec, up, vec }
-import ./samples
+import ./geometry { Vec, up }
+import ./samples { random_vec, words }
 
 table Offcut {
   // The puck is cut from something larger.
@@ -24,7 +24,6 @@ table Offcut {
 // Parts are placed along a line from `center`, which is where the puck is.
 data Line { center: Vec, axis: Vec }
 
-fn words(v: Vec) -> Text { "{v.x} {v.y} {v.z}" }
 fn Line.at(self, along: F64) -> Text { "at {words(@center + @axis * along)}" }
 fn Line.ball(self, along: F64, radius: F64) -> Text { "ball radius {radius} {@at(along)}" }
 
@@ -73,7 +72,7 @@ fn Line.parts(self, offcut: Offcut, far: F64, spare: F64) -> Text {
 
 // One round in three is upright, and the last is far from the origin.
 fn random_line(round: Int, edit rng: Rng) -> Line {
-  slant = vec(rng.float(), rng.float(), rng.float()) - 0.5
+  slant = random_vec(edit rng) - 0.5
   Line {
     center: slant * if round == 5 { 900_000 } else { 3 },
     axis: if round % 3 == 0 { up } else { slant.normalize() else up },

@@ -6,8 +6,9 @@ import shading
 import extra/space { Quat }
 import ./alignment { Alignment }
 import ./film { Frame }
-import ./geometry { Vec, origin, up, vec }
+import ./geometry { Vec, origin, up }
 import ./morph { Morph, Shape }
+import ./samples { random_vec }
 import ./solids { Form, Part, Solid }
 import ./timeline { Stage, straight }
 
@@ -16,7 +17,7 @@ pub data Trial { morph: Morph, frames: List<Frame> }
 
 fn between(edit rng: Rng, low: F64, high: F64) -> F64 { low + (high - low) * rng.float() }
 
-fn scatter(edit rng: Rng) -> Vec { vec(rng.float(), rng.float(), rng.float()) * 2 - 1 }
+fn scatter(edit rng: Rng) -> Vec { random_vec(edit rng) * 2 - 1 }
 fn direction(edit rng: Rng) -> Vec { scatter(edit rng).normalize() else up }
 
 // A part that's added may be a wire, a sheet or a speck that has no voxel's center in it.
@@ -95,7 +96,7 @@ pub fn trial(seed: Int) -> Trial {
     :melting(straight(0), 8 + rng.below(8), 16),
     :solid(1),
   ]
-  frames = stages.map(stage => Frame { stage, alignment, counts: morph.counts(stage, alignment) })
+  frames = samples.counted_frames(morph, stages, alignment)
   Trial { morph, frames }
 }
 

@@ -1,6 +1,10 @@
 // Solids and helpers that several modules' tests share.
 //
 // All the tests write scenes in one shorthand, in which a semicolon ends a line.
+import random { Rng }
+import ./alignment { Alignment }
+import ./film { Frame }
+import ./geometry { Vec, vec }
 import ./morph { Morph }
 import ./scene
 import ./solids { Solid }
@@ -22,6 +26,14 @@ pub fn numbered(parts: [Str]) -> Text {
   List.filled_by(parts.size, index => "solid s{index}; {parts[index]}").join("; ")
 }
 
+// Returns a vector's three numbers as a scene has them, exactly unless `places` rounds them.
+pub fn words(v: Vec, places: Int? = none) -> Text {
+  [v.x, v.y, v.z].map(n => if places is some(count) { n.to_fixed(count) } else { "{n}" }).join(" ")
+}
+
+// Each of its numbers is from 0 to 1.
+pub fn random_vec(edit rng: Rng) -> Vec { vec(rng.float(), rng.float(), rng.float()) }
+
 pub fn solid(parts: Str) -> Solid { scene.parse(scene_text(numbered([parts, ball])))[0] }
 
 pub fn morph_of(parts: [Str], voxels: Int = 16) -> Morph {
@@ -32,4 +44,9 @@ pub fn morph_of(parts: [Str], voxels: Int = 16) -> Morph {
 pub fn stages_of(frames: Size) -> List<Stage> {
   between: List<Stage> = List.filled_by(frames - 2, at => :melting(straight(0), at + 1, frames - 1))
   [Stage.solid(0)] + between + [Stage.solid(1)]
+}
+
+// Returns a frame for each stage, with its own counts and no checked moments.
+pub fn counted_frames(morph: Morph, stages: [Stage], alignment: Alignment) -> List<Frame> {
+  stages.map(stage => Frame { stage, alignment, counts: morph.counts(stage, alignment) })
 }

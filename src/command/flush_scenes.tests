@@ -3,10 +3,8 @@
 import random { Rng }
 import server/scenarios { read_file_bytes, run_command }
 import ../geometry { Vec, vec }
-import ../samples { numbered }
+import ../samples { numbered, random_vec, words }
 import ./helpers { with_scene }
-
-fn words(v: Vec) -> Text { "{v.x} {v.y} {v.z}" }
 
 // Most of a part is carved away, and what's left has some bulk however the numbers fall.
 fn remnant(center: Vec, edit rng: Rng) -> Text {
@@ -32,7 +30,7 @@ fn remnant(center: Vec, edit rng: Rng) -> Text {
 test "a scene with flush carves gets all of its frames and a verdict" with scenarios {
   set_time_limit(120s)
   var rng = random.new(each(0..80))
-  center = vec(rng.float(), rng.float(), rng.float()) * [0.0, 0, 3, 900_000][rng.below(4)]
+  center = random_vec(edit rng) * [0.0, 0, 3, 900_000][rng.below(4)]
   solids = [remnant(center, edit rng), "add ring radius 0.8 tube 0.35 at {words(center)}"]
   first = rng.below(2)
   lines = numbered([solids[first], solids[1 - first]])
