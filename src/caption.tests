@@ -64,17 +64,20 @@ test "the middle of the picture is left alone" {
 }
 
 type Few = Int where 0 <= it <= 2
-type Run = List<Few> where 2 <= it.size <= 12
+type TunnelCounts = List<Few> where 2 <= it.size <= 12
 
-test "the timeline marks this frame and each offending one, and no other" (run: Run, pick: u8) {
-  number = Int(pick) % run.size
-  pixels = captioned(run.map(count => Int(count)), number)
-  for at in 0..run.size {
-    x = (F64(side) * (0.08 + 0.84 * F64(at) / F64(run.size - 1))).to_int_clamped(0, side)
+test "the timeline marks this frame and each offending one, and no other" (
+  tunnels: TunnelCounts,
+  pick: u8,
+) {
+  number = Int(pick) % tunnels.size
+  pixels = captioned(tunnels.map(count => Int(count)), number)
+  for at in 0..tunnels.size {
+    x = (F64(side) * (0.08 + 0.84 * F64(at) / F64(tunnels.size - 1))).to_int_clamped(0, side)
 
     // The line is on row 244, and a tick reaches above a dot.
     above = pixels[241 * side + x]
-    expect (above.r > above.g + 0.2) == (at > 0 and run[at] != run[at - 1])
+    expect (above.r > above.g + 0.2) == (at > 0 and tunnels[at] != tunnels[at - 1])
     expect pixels[244 * side + x].r.is_near(ink.r, 1e-6) == (at == number)
   }
 }

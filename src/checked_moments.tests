@@ -1,7 +1,7 @@
 // Compares the search and the verdict with a plain version, which counts every checked moment of
 // every alignment. It shares only the guesses and the rule for counting one shape.
 import random { Rng }
-import ./alignment { Alignment, as_supplied }
+import ./alignment { as_supplied }
 import ./film
 import ./guesses { Guess }
 import ./morph { Morph }
@@ -11,9 +11,9 @@ import ./timeline { straight }
 import ./topology { Counts }
 
 // `moments` has a leg's counts from end to end, and every `cuts`th of them is a frame's.
-pub data Run { guess: Guess, moments: List<Counts>, cuts: Int }
+pub data PlainAttempt { guess: Guess, moments: List<Counts>, cuts: Int }
 
-fn plain_run(morph: Morph, leg: Size, steps: Size, guess: Guess) -> Run {
+fn plain_attempt(morph: Morph, leg: Size, steps: Size, guess: Guess) -> PlainAttempt {
   (start, end) =
     (morph.counts(:solid(leg), as_supplied), morph.counts(:solid(leg + 1), as_supplied))
   var cuts = 1
@@ -24,7 +24,7 @@ fn plain_run(morph: Morph, leg: Size, steps: Size, guess: Guess) -> Run {
     moments.push(morph.counts(:melting(straight(leg), at, steps * cuts), guess.alignment))
   }
 
-  Run { guess, moments: moments + [end], cuts }
+  PlainAttempt { guess, moments: moments + [end], cuts }
 }
 
 fn named(counts: Counts) -> [(Str, Int); 3] {
@@ -42,24 +42,24 @@ pub fn changes(moments: [Counts]) -> Int {
   total
 }
 
-fn Run.ends(self) -> List<Counts> { [@moments[0], @moments[@moments.size - 1]] }
+fn PlainAttempt.ends(self) -> List<Counts> { [@moments[0], @moments[@moments.size - 1]] }
 
-fn Run.score(self) -> (Int, Int) {
+fn PlainAttempt.score(self) -> (Int, Int) {
   frames = @moments.chunks(@cuts).map(step => step[0])
   (changes(@moments), frames.count(counts => not @ends().has(counts)))
 }
 
-// Returns the best run, and the words for how it was found.
-pub fn plain_search(morph: Morph, leg: Size, steps: Size, tries: Int) -> (Run, Text) {
+// Returns the best attempt, and the words for how it was found.
+pub fn plain_search(morph: Morph, leg: Size, steps: Size, tries: Int) -> (PlainAttempt, Text) {
   (from, to) = (morph.fields[leg], morph.fields[leg + 1])
   obvious = guesses.first_guesses(from, to, morph.spacing, tries.ceil_div(2))
-  supplied = plain_run(morph, leg, steps, obvious[0])
+  supplied = plain_attempt(morph, leg, steps, obvious[0])
   var best = supplied, tried = 1, rng = random.new(1)
   while tried < tries and changes(best.moments) > changes(best.ends()) {
     guess =
       obvious.get(tried) else best.guess.nudged(to.bounds.size().max_abs_component(), edit rng)
-    run = plain_run(morph, leg, steps, guess)
-    if run.score() < best.score() { best = run }
+    attempt = plain_attempt(morph, leg, steps, guess)
+    if attempt.score() < best.score() { best = attempt }
     tried += 1
   }
 
@@ -83,8 +83,8 @@ fn change_words(was: Counts, now: Counts) -> Text {
   words.join(", ")
 }
 
-// `first` is the number of the frame that the run starts on.
-pub fn Run.offending_lines(self, first: Int) -> List<Text> {
+// `first` is the number of the frame that the attempt starts on.
+pub fn PlainAttempt.offending_lines(self, first: Int) -> List<Text> {
   var lines = List<Text>()
   for step in 0..(@moments.size - 1) / @cuts {
     frame = first + step + 1
@@ -107,9 +107,9 @@ fn plain_lines(morph: Morph, frames: Size, tries: Int) -> (List<Text>, List<Text
   var searches = List<Text>(), offending = List<Text>(), frame = 0
   for leg in 0..legs {
     steps = (frames - 1 - frame).ceil_div(legs - leg)
-    (run, words) = plain_search(morph, leg, steps, tries)
+    (attempt, words) = plain_search(morph, leg, steps, tries)
     searches.push("s{leg} into s{leg + 1}: {words}")
-    offending.append(run.offending_lines(frame))
+    offending.append(attempt.offending_lines(frame))
     frame += steps
   }
 

@@ -8,7 +8,7 @@ pub data Filled { field: Field, left_out: List<Size> }
 
 // A filled form may be 1.5 times as long as its solid. The rest is for rounding, by which 0.9 is
 // more than 1.5 times 0.6.
-const most_growth: F64 = 1.500001
+const most_length_ratio: F64 = 1.500001
 
 // Whether it has this solid's counts and color, and contains all of it.
 pub spec fn Filled.fills(self, field: Field, spacing: F64) -> Bool {
@@ -22,7 +22,7 @@ pub fn fill(field: Field, spacing: F64) -> Filled? {
   claim if result is some(form) { form.fills(field, spacing) }
 
   counts = Shape.of(field).counts(spacing)
-  limit = most_growth * longest_side(field.bounds)
+  limit = most_length_ratio * longest_side(field.bounds)
 
   var kept = field.solid, bounds = field.bounds, left_out = List<Size>()
   loop {

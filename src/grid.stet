@@ -50,22 +50,22 @@ pub fn Grid.counts(self, clearance: fn(Vec) -> F64) -> Counts {
 }
 
 // A row of solid voxels along x. `start` is the first one's center.
-pub data Run { start: Vec, length: Size }
+pub data VoxelRow { start: Vec, length: Size }
 
 // Lists that shape's solid voxels, in a way that's the same for any window that holds it.
-pub fn Grid.solid_runs(self, clearance: fn(Vec) -> F64) -> List<Run> {
+pub fn Grid.solid_rows(self, clearance: fn(Vec) -> F64) -> List<VoxelRow> {
   fills = @fills(clearance)
-  var runs = List<Run>()
+  var rows = List<VoxelRow>()
   for at, fill in fills {
     if fill is not :solid { continue }
     if at % @width > 0 and fills[at - 1] is :solid {
-      runs[runs.size - 1].length += 1
+      rows[rows.size - 1].length += 1
     } else {
-      runs.push(Run { start: @point_at(at), length: 1 })
+      rows.push(VoxelRow { start: @point_at(at), length: 1 })
     }
   }
 
-  runs
+  rows
 }
 
 // Wherever the shape meets the line between two neighbors' centers, the voxel that's nearer to it

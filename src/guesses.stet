@@ -23,7 +23,7 @@ pub spec fn Guess.is_as_supplied(self) -> Bool {
 }
 
 // Beyond this, either way, the frames in between would dwarf the solids at the ends.
-const most_growth: F64 = 2
+const most_scaling: F64 = 2
 
 // Returns up to `most` of the obvious alignments, with the solids as supplied first.
 pub fn first_guesses(from: Field, to: Field, spacing: F64, most: Int) -> List<Guess> {
@@ -67,7 +67,7 @@ pub fn first_guesses(from: Field, to: Field, spacing: F64, most: Int) -> List<Gu
 // Lays one hole on the other, either way up and at each quarter turn. The least turn comes first,
 // as it's the easiest to watch.
 fn hole_on_hole(from: Hole, to: Hole) -> List<Alignment> {
-  growth = (to.radius / from.radius).clamp(1 / most_growth, most_growth)
+  growth = (to.radius / from.radius).clamp(1 / most_scaling, most_scaling)
   var found = List<Alignment>()
   for axis in [to.axis, -to.axis] {
     tilt = Quat.rotation_between(from.axis, axis) else panic("an axis has length 1")
@@ -89,7 +89,7 @@ pub fn Guess.nudged(self, size: F64, edit rng: Rng) -> Guess {
   moved.to += random_vector(edit rng) * (0.15 * size * boldness)
   moved.turn += random_vector(edit rng) * (0.3 * boldness)
   factor = (0.4 * boldness * (2 * rng.float() - 1)).exp()
-  moved.growth = (moved.growth * factor).clamp(1 / most_growth, most_growth)
+  moved.growth = (moved.growth * factor).clamp(1 / most_scaling, most_scaling)
   Guess { idea: @idea, alignment: moved, is_nudged: true }
 }
 

@@ -2,7 +2,7 @@
 // form, and melts each stretch as a leg between two supplied solids.
 import random { Rng }
 import ./alignment { as_supplied }
-import ./checked_moments { Run, changes, nudge_notes, plain_search }
+import ./checked_moments { changes, nudge_notes, plain_search }
 import ./film
 import ./geometry { vec }
 import ./grid { Grid }
@@ -48,8 +48,8 @@ fn Form.filled(self) -> Form? {
 fn is_repeated(one: Form, other: Form) -> Bool {
   morph = measured([one, other])
   grid = Grid.covering(geometry.box_around(geometry.origin, vec(2.5, 2.5, 2.5)), morph.spacing)
-  grid.solid_runs(point => morph.fields[0].solid.clearance(point))
-    == grid.solid_runs(point => morph.fields[1].solid.clearance(point))
+  grid.solid_rows(point => morph.fields[0].solid.clearance(point))
+    == grid.solid_rows(point => morph.fields[1].solid.clearance(point))
 }
 
 // What a route adds to each part of the report. A row is a table's, without its padding.
@@ -77,12 +77,12 @@ fn plain_route(forms: [Form], first: Int, last: Int, tries: Int, pause: Int) -> 
   var steps_left = last - first - pause * (forms.size - 2)
   for at in 1..forms.size {
     steps = steps_left.ceil_div(forms.size - at)
-    (run, words) = plain_search(measured(forms[at - 1..at + 1]), 0, steps, tries)
+    (attempt, words) = plain_search(measured(forms[at - 1..at + 1]), 0, steps, tries)
     account.lines.push("{forms[at - 1].name} into {forms[at].name}: {words}")
-    account.offending.append(run.offending_lines(frame))
-    account.changes += changes(run.moments)
+    account.offending.append(attempt.offending_lines(frame))
+    account.changes += changes(attempt.moments)
     for step in 1..steps {
-      account.rows.push(row(frame + step, run.moments[step * run.cuts], ""))
+      account.rows.push(row(frame + step, attempt.moments[step * attempt.cuts], ""))
     }
 
     account.rows.append(forms[at].rows(frame + steps, pause))

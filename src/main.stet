@@ -63,13 +63,15 @@ fn read_scene(path: Path) -> scene.Solids {
   }
 }
 
-fn measure(solids: scene.Solids, options: Options) -> Morph {
+fn check_frame_count(solids: scene.Solids, options: Options) {
   least = solids.size * (options.pause + 1)
   if options.frames < least {
     needed = if options.pause == 0 { "a frame" } else { "{options.pause + 1} frames" }
     fail Failure.bad_scene("each solid needs {needed}, so --frames must be at least {least}")
   }
+}
 
+fn make_morph(solids: scene.Solids, options: Options) -> Morph {
   var morph = Morph(solids, options.grid) catch empty {
     fail Failure.bad_scene(
       "{empty.name} has no voxels: nothing of it is left, or it needs a larger --grid"
@@ -192,7 +194,8 @@ fn run(options: Options) {
   }
 
   solids = read_scene(options.scene.path())
-  morph = measure(solids, options)
+  check_frame_count(solids, options)
+  morph = make_morph(solids, options)
   best = film.plan(morph, options.frames, options.tries, options.pause)
   names = solids.map(solid => printf.replace_control_chars(solid.name))
   {

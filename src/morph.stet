@@ -5,7 +5,7 @@ import ./alignment { Alignment, Pose }
 import ./field { Field }
 import ./filling { Filled }
 import ./geometry { Bounds, Vec }
-import ./grid { Grid, Run }
+import ./grid { Grid, VoxelRow }
 import ./scene { Solids }
 import ./solids { Solid }
 import ./timeline { Ends, Stage, Stop }
@@ -199,7 +199,7 @@ pub fn Morph.counts(self, stage: Stage, alignment: Alignment) -> Counts {
 // Whether a stretch would start and end on the very same voxels.
 pub fn Morph.has_same_voxels(self, ends: Ends) -> Bool { @voxels(ends.from) == @voxels(ends.to) }
 
-fn Morph.voxels(self, stop: Stop) -> List<Run> {
+fn Morph.voxels(self, stop: Stop) -> List<VoxelRow> {
   shape = Shape.of(@field(stop))
-  Grid.covering(shape.bounds(), @spacing).solid_runs(point => shape.clearance(point))
+  Grid.covering(shape.bounds(), @spacing).solid_rows(point => shape.clearance(point))
 }

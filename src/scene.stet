@@ -55,21 +55,21 @@ fn read_line(edit words: Words, edit found: List<Solid>) {
   }
 }
 
-table Shape | settings: List<Text> {
-  ball      | ["at", "radius"]
-  ring      | ["at", "axis", "radius", "tube"]
-  cylinder  | ["at", "axis", "radius", "height"]
+table PartKind | settings: List<Text> {
+  ball         | ["at", "radius"]
+  ring         | ["at", "axis", "radius", "tube"]
+  cylinder     | ["at", "axis", "radius", "height"]
 }
 
 fn read_part(edit words: Words, action: Action) -> Part {
-  shapes = "ball, ring or cylinder"
-  shape = Shape.from_name(words.next(shapes)) else fail words.unexpected(shapes)
+  kinds = "ball, ring or cylinder"
+  kind = PartKind.from_name(words.next(kinds)) else fail words.unexpected(kinds)
 
   var center = origin, axis = up, sizes = Map<Text, F64>(), seen = Set<Text>()
   while not words.is_done() {
     setting = words.next("a setting")
-    if not shape.settings.has(setting) {
-      fail words.unexpected("a {shape.name}'s setting ({shape.settings.join(", ")})")
+    if not kind.settings.has(setting) {
+      fail words.unexpected("a {kind.name}'s setting ({kind.settings.join(", ")})")
     }
 
     if seen.has(setting) { fail words.mistake("{setting} is given twice") }
@@ -81,8 +81,8 @@ fn read_part(edit words: Words, action: Action) -> Part {
     }
   }
 
-  radius = sizes.get("radius") else fail words.mistake("a {shape.name} needs a radius")
-  form: Form = match shape {
+  radius = sizes.get("radius") else fail words.mistake("a {kind.name} needs a radius")
+  form: Form = match kind {
     :ball => :ball(radius)
     :ring => :ring(radius, sizes.get("tube") else fail words.mistake("a ring needs a tube"))
     :cylinder => {

@@ -1,6 +1,6 @@
 // The tests in this folder run the whole command on a simulated machine, and have a file for each
 // topic. These helpers run it, and read back what it printed.
-import server/scenarios { CommandResult, read_file_bytes, run_command }
+import server/scenarios { CommandResult, run_command }
 import ../alignment
 import ../film { Frame }
 import ../main
