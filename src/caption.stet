@@ -67,7 +67,7 @@ fn add_timeline(edit picture: Picture, frames: [Frame]) {
 
   // These come first, so that on a crowded timeline they don't hollow out a solid's dot.
   for alike in List.filled_by(frames.size, at => at).chunks_by(at => frames[at].stage) {
-    if frames[alike[0]].stage is not :filled(_) { continue }
+    if frames[alike[0]].stage is not :stop(:filled(_)) { continue }
 
     // All of a pause's rims come before its hollows, which they would otherwise paint over.
     for layer in [Pen { color: faint, width: 0.014 }, Pen { color: backdrop, width: 0.008 }] {
@@ -76,7 +76,7 @@ fn add_timeline(edit picture: Picture, frames: [Frame]) {
   }
 
   for at, frame in frames {
-    if frame.stage is :solid(_) {
+    if frame.stage is :stop(:solid(_)) {
       Pen { color: faint, width: 0.014 }.line(edit picture, places[at], places[at])
     }
   }

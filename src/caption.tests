@@ -13,7 +13,7 @@ pub fn add(take picture: Picture, frames: [Frame], number: Size) -> Picture {
 // Returns the caption of one frame of a morph that has this many tunnels in each frame.
 fn captioned(tunnels: [Int], number: Size) -> List<Rgb> {
   frames = tunnels.map(count => Frame {
-    stage: :solid(0),
+    stage: :stop(:solid(0)),
     alignment: alignment.as_supplied,
     counts: Counts { pieces: 1, tunnels: count, cavities: count % 2 },
   })
@@ -42,8 +42,12 @@ test "only the count that differs is red" {
     Counts { ..began, tunnels: 2 },
     Counts { ..began, cavities: 2 },
   ][changed]
-  frames =
-    [began, now].map(counts => Frame { stage: :solid(0), alignment: alignment.as_supplied, counts })
+  frames = [began, now].map(counts => Frame {
+    stage: :stop(:solid(0)),
+    alignment: alignment.as_supplied,
+    counts,
+  })
+
   pixels = add(Picture { side, pixels: List.filled(side * side, shading.white) }, frames, 1).pixels
   for third in 0..3 {
     is_red = count_rows(pixels)
@@ -83,7 +87,12 @@ test "the timeline marks this frame and each offending one, and no other" (
 }
 
 test "a supplied solid is a gray dot, and a filled form is a hollow one" {
-  stages: List<Stage> = [:solid(0), :melting(straight(0), 1, 2), :filled(1), :solid(1)]
+  stages: List<Stage> = [
+    :stop(:solid(0)),
+    :melting(straight(0), 1, 2),
+    :stop(:filled(1)),
+    :stop(:solid(1)),
+  ]
   counts = Counts { pieces: 1, tunnels: 0, cavities: 0 }
   frames = stages.map(stage => Frame { stage, alignment: alignment.as_supplied, counts })
   pixels = add(Picture { side: 512, pixels: List.filled(512 * 512, backdrop) }, frames, 0).pixels
@@ -108,7 +117,7 @@ fn crowded(stages: [Stage]) -> List<Rgb> {
 }
 
 test "on a crowded timeline, a solid's pause is a gray bar, and a filled form's is hollow" {
-  (stage, middle) = each((Stage.solid(1), faint), (Stage.filled(1), backdrop))
+  (stage, middle) = each((Stage.stop(:solid(1)), faint), (Stage.stop(:filled(1)), backdrop))
   pixels = crowded(List.filled(21, stage))
   for x in 257..300 {
     // A hollow's smooth edge covers up to 9% of a pixel in row 486.
@@ -119,7 +128,7 @@ test "on a crowded timeline, a solid's pause is a gray bar, and a filled form's 
 
 test "on a crowded timeline, a filled form's dot is drawn over that of the one before" {
   // The second dot is at x = 259, and its rim crosses the middle of the first.
-  expect crowded([:filled(0), :filled(1)])[488 * 512 + 256].r.is_near(faint.r, 0.05)
+  expect crowded([:stop(:filled(0)), :stop(:filled(1))])[488 * 512 + 256].r.is_near(faint.r, 0.05)
 }
 
 test "a number that's laid over a still gives the same bytes as one that's painted on the picture" {

@@ -14,8 +14,10 @@ import ./topology { Counts }
 pub data PlainAttempt { guess: Guess, moments: List<Counts>, cuts: Int }
 
 fn plain_attempt(morph: Morph, leg: Size, steps: Size, guess: Guess) -> PlainAttempt {
-  (start, end) =
-    (morph.counts(:solid(leg), as_supplied), morph.counts(:solid(leg + 1), as_supplied))
+  (start, end) = (
+    morph.counts(:stop(:solid(leg)), as_supplied),
+    morph.counts(:stop(:solid(leg + 1)), as_supplied),
+  )
   var cuts = 1
   while start == end and (cuts < 4 or steps * cuts < 96) { cuts += 1 }
 

@@ -11,7 +11,7 @@ pub fn find(morph: Morph, film: Film) -> List<Doubt> {
   var found = List<Doubt>()
   for alike in film.frames.chunks_by(frame => frame.stage) {
     frame = alike[0]  // The rest are its pause.
-    :solid(index) = frame.stage else continue
+    :stop(:solid(index)) = frame.stage else continue
     finer = morph.shape(frame.stage, frame.alignment).counts(morph.spacing / 2)
     if finer != frame.counts { found.push(Doubt { solid: index, finer }) }
   }

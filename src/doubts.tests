@@ -24,8 +24,9 @@ test "a filled form raises no doubt, even if the grid misses a hole in it" {
   var morph = morph_of([dented, "add ball radius 1.2"], 16)
   morph.add_filled_forms()
   best = film.plan(morph, 3, 1)
-  expect best.frames[1].stage == :filled(0)
-  expect morph.shape(:filled(0), alignment.as_supplied).counts(morph.spacing / 2).tunnels == 1
+  expect best.frames[1].stage == :stop(:filled(0))
+  expect morph.shape(:stop(:filled(0)), alignment.as_supplied).counts(morph.spacing / 2).tunnels
+    == 1
   expect find(morph, best)
     == [Doubt { solid: 0, finer: Counts { pieces: 1, tunnels: 1, cavities: 0 } }]
 }

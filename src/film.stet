@@ -20,7 +20,7 @@ pub data Shot { first: Size, end: Size }
 
 // Whether both show the very same solid or filled form, with the same counts.
 pub fn Frame.repeats(self, other: Frame) -> Bool {
-  @stage is :solid(_) | :filled(_) and @stage == other.stage and @counts == other.counts
+  @stage is :stop(_) and @stage == other.stage and @counts == other.counts
 }
 
 // Returns how many frames these shots, which start at the first, come to.
@@ -64,8 +64,8 @@ spec fn shows(frames: [Frame], first: Int, search: Search) -> Bool {
   0 <= first
     and first + steps < frames.size
     and search.moments.size == steps * cuts + 1
-    and frames[first].stage == ends.from.stage()
-    and frames[first + steps].stage == ends.to.stage()
+    and frames[first].stage == :stop(ends.from)
+    and frames[first + steps].stage == :stop(ends.to)
     and every step in 1..steps {
       frames[first + step].stage == :melting(ends, step, steps)
         and identical(frames[first + step].alignment, search.best.guess.alignment)
@@ -90,7 +90,7 @@ spec fn stays(frames: [Frame], first: Int, pause: Pause) -> Bool {
 spec fn shapes_stay(frames: [Frame], end: Int, pause: Pause) -> Bool {
   end <= frames.size and every at in 0..end {
     is_new = at == 0 or frames[at - 1].stage != frames[at].stage
-    if is_new and frames[at].stage is :solid(_) | :filled(_) { stays(frames, at, pause) }
+    if is_new and frames[at].stage is :stop(_) { stays(frames, at, pause) }
   }
 }
 
@@ -108,13 +108,13 @@ spec fn shows_route(frames: [Frame], first: Int, route: Route, span: Int, pause:
 pub fn plan(morph: Morph, frame_count: FrameCount, tries: Tries, pause: Pause = 0) -> Film {
   require morph.fields.size >= 2 and morph.fields.size * (pause + 1) <= frame_count
   claim result.frames.size == frame_count
-  claim result.frames[0].stage == :solid(0)
-  claim result.frames[frame_count - 1].stage == :solid(morph.fields.size - 1)
+  claim result.frames[0].stage == :stop(:solid(0))
+  claim result.frames[frame_count - 1].stage == :stop(:solid(morph.fields.size - 1))
 
   // Every supplied solid has a frame and a pause, whose numbers don't depend on the routes.
   claim every index in 0..morph.fields.size {
     number = timeline.start(index, morph.fields.size - 1, frame_count - 1 - pause)
-    stays(result.frames, number, pause) and result.frames[number].stage == :solid(index)
+    stays(result.frames, number, pause) and result.frames[number].stage == :stop(:solid(index))
   }
 
   // Wherever a solid or a filled form comes on the screen, nothing moves until its pause is over.
@@ -148,10 +148,10 @@ pub fn plan(morph: Morph, frame_count: FrameCount, tries: Tries, pause: Pause = 
   }
 
   counts = legs[0].kept.searches[0].moments[0]
-  var frames: List<Frame> = [Frame { stage: :solid(0), alignment: as_supplied, counts }]
+  var frames: List<Frame> = [Frame { stage: :stop(:solid(0)), alignment: as_supplied, counts }]
   for index, leg in legs {
     invariant frames.size == 1 + timeline.start(index, leg_count, span)
-    invariant frames[0].stage == :solid(0) and ends_on(frames, morph, :solid(index))
+    invariant frames[0].stage == :stop(:solid(0)) and ends_on(frames, morph, :solid(index))
     invariant are_counted(frames, morph) and shapes_stay(frames, frames.size - 1, pause)
     invariant every done in 0..index {
       shows_route(
@@ -176,8 +176,8 @@ spec fn are_counted(frames: [Frame], morph: Morph) -> Bool {
 
 spec fn ends_on(frames: [Frame], morph: Morph, stop: Stop) -> Bool {
   frames.size > 0
-    and frames[frames.size - 1].stage == stop.stage()
-    and frames[frames.size - 1].counts == morph.counts(stop.stage(), as_supplied)
+    and frames[frames.size - 1].stage == :stop(stop)
+    and frames[frames.size - 1].counts == morph.counts(:stop(stop), as_supplied)
 }
 
 // All but `frames`, `route` and `pause` are only for the proof.
@@ -245,7 +245,7 @@ fn add_stretch(edit frames: List<Frame>, found: Search, _morph: Morph) {
       stage: if step < stretch.steps {
         :melting(stretch.ends, step, stretch.steps)
       } else {
-        stretch.ends.to.stage()
+        :stop(stretch.ends.to)
       },
       alignment: if step < stretch.steps { alignment } else { as_supplied },
       counts: found.moments[step * stretch.cuts],

@@ -4,14 +4,14 @@ import ./verdict
 
 test "the legs share the frames, and the earlier gets the one that's left over" {
   expect plan(morph_of([ball, ball]), 2, 1).frames.map(frame => frame.stage)
-    == [:solid(0), :solid(1)]
+    == [:stop(:solid(0)), :stop(:solid(1))]
   expect plan(morph_of([ball, ball, ball]), 6, 1).frames.map(frame => frame.stage) == [
-    :solid(0),
+    :stop(:solid(0)),
     :melting(straight(0), 1, 3),
     :melting(straight(0), 2, 3),
-    :solid(1),
+    :stop(:solid(1)),
     :melting(straight(1), 1, 2),
-    :solid(2),
+    :stop(:solid(2)),
   ]
 }
 
@@ -49,26 +49,26 @@ test "a filled form has a frame on each route that it's on, and the solids keep 
   var morph = morph_of(["add ball radius 1.4", mug, "add ball radius 1.3"], 24)
   morph.add_filled_forms()
   expect plan(morph, 6, 1).frames.map(frame => frame.stage) == [
-    :solid(0),
+    :stop(:solid(0)),
     :melting(Ends { from: :solid(0), to: :filled(1) }, 1, 2),
-    :filled(1),
-    :solid(1),
-    :filled(1),
-    :solid(2),
+    :stop(:filled(1)),
+    :stop(:solid(1)),
+    :stop(:filled(1)),
+    :stop(:solid(2)),
   ]
 }
 
 test "each solid stays for the pause, and the legs share the steps that are left" {
   expect plan(morph_of([ball, ball, ball]), 9, 1, pause: 1).frames.map(frame => frame.stage) == [
-    :solid(0),
-    :solid(0),
+    :stop(:solid(0)),
+    :stop(:solid(0)),
     :melting(straight(0), 1, 3),
     :melting(straight(0), 2, 3),
-    :solid(1),
-    :solid(1),
+    :stop(:solid(1)),
+    :stop(:solid(1)),
     :melting(straight(1), 1, 2),
-    :solid(2),
-    :solid(2),
+    :stop(:solid(2)),
+    :stop(:solid(2)),
   ]
 }
 
@@ -78,15 +78,15 @@ test "a filled form's pause comes out of its own leg, so the solids keep their f
 
   // The second leg is a frame too short for the filled mug and its pause.
   expect plan(morph, 9, 1, pause: 1).frames.map(frame => frame.stage) == [
-    :solid(0),
-    :solid(0),
-    :filled(1),
-    :filled(1),
-    :solid(1),
-    :solid(1),
+    :stop(:solid(0)),
+    :stop(:solid(0)),
+    :stop(:filled(1)),
+    :stop(:filled(1)),
+    :stop(:solid(1)),
+    :stop(:solid(1)),
     :melting(straight(1), 1, 2),
-    :solid(2),
-    :solid(2),
+    :stop(:solid(2)),
+    :stop(:solid(2)),
   ]
 }
 

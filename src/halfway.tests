@@ -23,7 +23,7 @@ fn measured(forms: [Form]) -> Morph {
   morph_of(texts.map(text => text[..]) + [ruler], voxels)
 }
 
-fn Form.counts(self) -> Counts { measured([self]).counts(:solid(0), as_supplied) }
+fn Form.counts(self) -> Counts { measured([self]).counts(:stop(:solid(0)), as_supplied) }
 fn Form.length(self) -> F64 { solid(@parts.join("\n")).bounds().size().max_abs_component() }
 
 fn Form.filled(self) -> Form? {
@@ -205,7 +205,7 @@ test "no leg of a random morph is worse than without the option, and no solid mo
 
   for at, leg in halfway.legs { expect leg.kept.changes() <= without.legs[at].kept.changes() }
   for at, frame in without.frames {
-    if frame.stage is :solid(_) { expect halfway.frames[at].stage == frame.stage }
+    if frame.stage is :stop(:solid(_)) { expect halfway.frames[at].stage == frame.stage }
   }
 }
 
@@ -215,7 +215,8 @@ test "a random solid's filled form has its counts, holds all of it, and is withi
   morph.add_filled_forms()
   for index, filled in morph.filled {
     some(form) = filled else continue
-    expect morph.counts(:filled(index), as_supplied) == morph.counts(:solid(index), as_supplied)
+    expect morph.counts(:stop(:filled(index)), as_supplied)
+      == morph.counts(:stop(:solid(index)), as_supplied)
     for _ in 0..2000 {
       point = random_vec(edit rng) * 3 - 1.5
       is_in_form = form.field.solid.clearance(point) < 0

@@ -89,8 +89,11 @@ pub fn Morph.field(self, stop: Stop) -> read Field {
 
 // `alignment` is that of the stage's stretch. It has no effect on a stop.
 pub fn Morph.shape(self, stage: Stage, alignment: Alignment) -> Shape {
-  claim if stage is :solid(index) { result.is_just(@fields[index]) }
-  claim if stage is :filled(index) { @filled[index] is some(form) and result.is_just(form.field) }
+  claim if stage is :stop(:solid(index)) { result.is_just(@fields[index]) }
+  claim if stage is :stop(:filled(index)) {
+    @filled[index] is some(form) and result.is_just(form.field)
+  }
+
   claim if stage is :melting(ends, _, _) {
     result is :blended(blend)
       and identical(blend.from.field, @field(ends.from))
@@ -98,8 +101,7 @@ pub fn Morph.shape(self, stage: Stage, alignment: Alignment) -> Shape {
   }
 
   match stage {
-    :solid(index) => Shape.of(@fields[index])
-    :filled(index) => Shape.of(@field(:filled(index)))
+    :stop(stop) => Shape.of(@field(stop))
     :melting(ends, step, steps) => {
       share = ease(F64(step) / F64(steps))
       (from_pose, to_pose) = alignment.poses(share)

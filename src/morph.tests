@@ -60,7 +60,7 @@ test "a random morph's bounds hold all of every frame" {
   trial = random_morphs.trial(each(0..200))
   for frame in trial.frames {
     points = trial.points_in(frame)
-    if frame.stage is :solid(_) { expect points.size >= 30 }
+    if frame.stage is :stop(:solid(_)) { expect points.size >= 30 }
     for point in points { expect trial.shape(frame).bounds().contains_point(point) }
   }
 }
@@ -134,7 +134,7 @@ test "a filled form can be shown and blended, and leaves the size of a voxel alo
   expect morph.filled.map(form => form is none) == [true, false] and morph.spacing == spacing
 
   growing = Ends { from: :solid(1), to: :filled(1) }
-  stages: List<Stage> = [:solid(1), :melting(growing, 1, 2), :filled(1)]
+  stages: List<Stage> = [:stop(:solid(1)), :melting(growing, 1, 2), :stop(:filled(1))]
   for at, top in [0.6, 1.0, 1.4] {
     shape = morph.shape(stages[at], as_supplied)
     expect shape.distance(vec(0, 0, top - 0.1)) < 0 and shape.distance(vec(0, 0, top + 0.1)) > 0

@@ -91,10 +91,10 @@ pub fn trial(seed: Int) -> Trial {
 
   morph = Morph([first, last], 14) catch _ { panic("each solid has a thick part") }
   stages: List<Stage> = [
-    :solid(0),
+    :stop(:solid(0)),
     :melting(straight(0), 1 + rng.below(8), 16),
     :melting(straight(0), 8 + rng.below(8), 16),
-    :solid(1),
+    :stop(:solid(1)),
   ]
   frames = samples.counted_frames(morph, stages, alignment)
   Trial { morph, frames }
@@ -118,7 +118,7 @@ pub fn point_on(part: Part, edit rng: Rng) -> Vec {
 // surface of each part of either solid, and on the way from there to the solid's thick part.
 pub fn Trial.points_in(self, frame: Frame) -> List<Vec> {
   time = match frame.stage {
-    :solid(index) | :filled(index) => F64(index)
+    :stop(:solid(index) | :filled(index)) => F64(index)
     :melting(_, step, steps) => F64(step) / F64(steps)
   }
 

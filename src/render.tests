@@ -22,8 +22,8 @@ test "the first and last pictures have the supplied outlines, whatever the align
   morph = morph_of([doughnut, "add ball at 1 0 0.5 radius 0.8"])
   camera = level_camera(morph)
   twisted = Alignment { from: vec(1, 2, 3), turn: vec(1, 0, 1), growth: 2 }
-  first = draw(morph.shape(:solid(0), twisted), camera, side)
-  last = draw(morph.shape(:solid(1), twisted), camera, side)
+  first = draw(morph.shape(:stop(:solid(0)), twisted), camera, side)
+  last = draw(morph.shape(:stop(:solid(1)), twisted), camera, side)
 
   // Only a pixel that the outline passes through may go either way.
   pixel = camera.span / 64
@@ -42,13 +42,13 @@ test "a face that was carved away isn't drawn" {
     ball,
   ])
   camera = Camera { ..level_camera(morph), center: geometry.origin }
-  picture = draw(morph.shape(:solid(0), alignment.as_supplied), camera, side)
+  picture = draw(morph.shape(:stop(:solid(0)), alignment.as_supplied), camera, side)
   expect is_backdrop(picture.pixels[32 * side + 32])
 }
 
 test "a ball is lit from the upper left" {
   morph = morph_of([ball, ball])
-  picture = draw(morph.shape(:solid(0), alignment.as_supplied), level_camera(morph), side)
+  picture = draw(morph.shape(:stop(:solid(0)), alignment.as_supplied), level_camera(morph), side)
   expect picture.pixels[22 * side + 24].r > 1.5 * picture.pixels[38 * side + 40].r
 }
 

@@ -162,12 +162,7 @@ fn table_text(names: [Text], frames: [Frame]) -> Text {
     counts = frame.counts
     rows.add(cell(number, 5) + cell(counts.pieces, 8) + cell(counts.tunnels, 9))
     rows.add(cell(counts.cavities, 10))
-    match frame.stage {
-      :solid(index) => rows.add("  {stop_name(names, :solid(index))}")
-      :filled(index) => rows.add("  {stop_name(names, :filled(index))}")
-      :melting(_, _, _) => {}
-    }
-
+    if frame.stage is :stop(stop) { rows.add("  {stop_name(names, stop)}") }
     rows.add("\n")
   }
 

@@ -19,9 +19,9 @@ fn frames_of(rows: [Row]) -> List<Frame> {
     (pieces, tunnels, cavities) = rows[at]
     Frame {
       stage: if at == 0 {
-        :solid(0)
+        :stop(:solid(0))
       } else if at == rows.size - 1 {
-        :solid(1)
+        :stop(:solid(1))
       } else {
         :melting(straight(0), at, rows.size - 1)
       },

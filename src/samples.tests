@@ -43,7 +43,7 @@ pub fn morph_of(parts: [Str], voxels: Int = 16) -> Morph {
 // Returns what each frame shows, in a morph of two solids.
 pub fn stages_of(frames: Size) -> List<Stage> {
   between: List<Stage> = List.filled_by(frames - 2, at => :melting(straight(0), at + 1, frames - 1))
-  [Stage.solid(0)] + between + [Stage.solid(1)]
+  [Stage.stop(:solid(0))] + between + [Stage.stop(:solid(1))]
 }
 
 // Returns a frame for each stage, with its own counts and no checked moments.

@@ -40,15 +40,15 @@ spec fn come_or_go(was: Int, now: Int) -> Int { max(was, now) - min(was, now) }
 
 // How many changes the counts of two shapes force on any melt from one to the other.
 pub spec fn least_changes(morph: Morph, ends: Ends) -> Int {
-  start = morph.counts(ends.from.stage(), alignment.as_supplied)
-  changes_between(start, morph.counts(ends.to.stage(), alignment.as_supplied))
+  start = morph.counts(:stop(ends.from), alignment.as_supplied)
+  changes_between(start, morph.counts(:stop(ends.to), alignment.as_supplied))
 }
 
 // Whether a stretch is checked between its frames, if its two ends have the same counts, and
 // otherwise only at them.
 spec fn is_cut_as_needed(morph: Morph, stretch: Stretch) -> Bool {
-  start = morph.counts(stretch.ends.from.stage(), alignment.as_supplied)
-  end = morph.counts(stretch.ends.to.stage(), alignment.as_supplied)
+  start = morph.counts(:stop(stretch.ends.from), alignment.as_supplied)
+  end = morph.counts(:stop(stretch.ends.to), alignment.as_supplied)
   stretch.cuts == if start == end { timeline.cuts_to_check(stretch.steps) } else { 1 }
 }
 
@@ -60,8 +60,8 @@ pub spec fn are_counts_along(
   aligned: Alignment,
 ) -> Bool {
   counts.size == stretch.steps * stretch.cuts + 1
-    and counts[0] == morph.counts(stretch.ends.from.stage(), alignment.as_supplied)
-    and counts[counts.size - 1] == morph.counts(stretch.ends.to.stage(), alignment.as_supplied)
+    and counts[0] == morph.counts(:stop(stretch.ends.from), alignment.as_supplied)
+    and counts[counts.size - 1] == morph.counts(:stop(stretch.ends.to), alignment.as_supplied)
     and every at in 1..counts.size - 1 { counts[at] == morph.counts(stretch.stage(at), aligned) }
 }
 
@@ -145,8 +145,8 @@ pub fn align(morph: Morph, ends: Ends, steps: Size, tries: Tries) -> Search {
   claim result.best.changes >= least_changes(morph, ends)
 
   (from, to) = (morph.field(ends.from), morph.field(ends.to))
-  start = morph.counts(ends.from.stage(), alignment.as_supplied)
-  end = morph.counts(ends.to.stage(), alignment.as_supplied)
+  start = morph.counts(:stop(ends.from), alignment.as_supplied)
+  end = morph.counts(:stop(ends.to), alignment.as_supplied)
 
   // If the ends' counts differ, the stretch has to tear anyway, and only its frames are counted.
   stretch = Stretch {

@@ -19,20 +19,7 @@ pub data Ends { from: Stop, to: Stop }
 pub fn straight(leg: Size) -> Ends { Ends { from: :solid(leg), to: :solid(leg + 1) } }
 
 // What a frame shows: a stop, or a point partway from one to another.
-pub type Stage =
-  | solid(index: Size)
-  | filled(index: Size)
-  | melting(ends: Ends, step: Size, steps: Size)
-
-pub fn Stop.stage(self) -> Stage {
-  claim if self is :solid(index) { result == :solid(index) }
-  claim if self is :filled(index) { result == :filled(index) }
-
-  match self {
-    :solid(index) => :solid(index)
-    :filled(index) => :filled(index)
-  }
-}
+pub type Stage = stop(Stop) | melting(ends: Ends, step: Size, steps: Size)
 
 // Returns how much of a span one of its parts takes. The earlier parts get any that's left over.
 pub fn share(part: Size, parts: Size, span: Size) -> Size {

@@ -1,7 +1,7 @@
 import ./alignment
 
 fn frame_of(counts: Counts, between: [Counts] = []) -> Frame {
-  Frame { stage: :solid(0), alignment: alignment.as_supplied, counts, between }
+  Frame { stage: :stop(:solid(0)), alignment: alignment.as_supplied, counts, between }
 }
 
 fn one_piece(tunnels: Size) -> Counts { Counts { pieces: 1, tunnels, cavities: 0 } }

@@ -31,7 +31,7 @@ pub fn printed_frames(stdout: Str) -> List<Frame> {
     [_, pieces, tunnels, cavities] =
       cells.first_items(4).filter_map(cell => cell.to_int()) else return none
     Frame {
-      stage: if cells.size > 4 { :solid(0) } else { :melting(straight(0), 1, 2) },
+      stage: if cells.size > 4 { :stop(:solid(0)) } else { :melting(straight(0), 1, 2) },
       alignment: alignment.as_supplied,
       counts: Counts { pieces, tunnels, cavities },
     }
