@@ -67,7 +67,7 @@ spec fn shows(frames: [Frame], first: Int, search: Search) -> Bool {
     and frames[first].stage == :stop(ends.from)
     and frames[first + steps].stage == :stop(ends.to)
     and every step in 1..steps {
-      frames[first + step].stage == :melting(ends, step, steps)
+      frames[first + step].stage == :melting(ends, step * cuts, steps * cuts)
         and identical(frames[first + step].alignment, search.best.guess.alignment)
     }
     and every step in 0..=steps { frames[first + step].counts == search.moments[step * cuts] }
@@ -241,14 +241,11 @@ fn add_stretch(edit frames: List<Frame>, found: Search, _morph: Morph) {
   (stretch, alignment) = (found.stretch, found.best.guess.alignment)
   frames.append(List.filled_by(stretch.steps, done => {
     step = done + 1
+    moment = step * stretch.cuts
     Frame {
-      stage: if step < stretch.steps {
-        :melting(stretch.ends, step, stretch.steps)
-      } else {
-        :stop(stretch.ends.to)
-      },
+      stage: if step < stretch.steps { stretch.stage(moment) } else { :stop(stretch.ends.to) },
       alignment: if step < stretch.steps { alignment } else { as_supplied },
-      counts: found.moments[step * stretch.cuts],
+      counts: found.moments[moment],
       between: found.moments_before(step),
     }
   }))

@@ -7,10 +7,10 @@ test "the legs share the frames, and the earlier gets the one that's left over" 
     == [:stop(:solid(0)), :stop(:solid(1))]
   expect plan(morph_of([ball, ball, ball]), 6, 1).frames.map(frame => frame.stage) == [
     :stop(:solid(0)),
-    :melting(straight(0), 1, 3),
-    :melting(straight(0), 2, 3),
+    :melting(straight(0), 32, 96),
+    :melting(straight(0), 64, 96),
     :stop(:solid(1)),
-    :melting(straight(1), 1, 2),
+    :melting(straight(1), 48, 96),
     :stop(:solid(2)),
   ]
 }
@@ -62,11 +62,11 @@ test "each solid stays for the pause, and the legs share the steps that are left
   expect plan(morph_of([ball, ball, ball]), 9, 1, pause: 1).frames.map(frame => frame.stage) == [
     :stop(:solid(0)),
     :stop(:solid(0)),
-    :melting(straight(0), 1, 3),
-    :melting(straight(0), 2, 3),
+    :melting(straight(0), 32, 96),
+    :melting(straight(0), 64, 96),
     :stop(:solid(1)),
     :stop(:solid(1)),
-    :melting(straight(1), 1, 2),
+    :melting(straight(1), 48, 96),
     :stop(:solid(2)),
     :stop(:solid(2)),
   ]

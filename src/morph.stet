@@ -102,8 +102,8 @@ pub fn Morph.shape(self, stage: Stage, alignment: Alignment) -> Shape {
 
   match stage {
     :stop(stop) => Shape.of(@field(stop))
-    :melting(ends, step, steps) => {
-      share = ease(F64(step) / F64(steps))
+    :melting(ends, done, parts) => {
+      share = ease(F64(done) / F64(parts))
       (from_pose, to_pose) = alignment.poses(share)
       from = Posed { field: @field(ends.from), pose: from_pose }
       :blended(Blend { from, to: Posed { field: @field(ends.to), pose: to_pose }, share })

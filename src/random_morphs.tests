@@ -119,7 +119,7 @@ pub fn point_on(part: Part, edit rng: Rng) -> Vec {
 pub fn Trial.points_in(self, frame: Frame) -> List<Vec> {
   time = match frame.stage {
     :stop(:solid(index) | :filled(index)) => F64(index)
-    :melting(_, step, steps) => F64(step) / F64(steps)
+    :melting(_, done, parts) => F64(done) / F64(parts)
   }
 
   (first, last) = frame.alignment.poses(time * time * (3 - 2 * time))

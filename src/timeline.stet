@@ -18,8 +18,8 @@ pub data Ends { from: Stop, to: Stop }
 // Returns the ends of a stretch that's the whole of its leg.
 pub fn straight(leg: Size) -> Ends { Ends { from: :solid(leg), to: :solid(leg + 1) } }
 
-// What a frame shows: a stop, or a point partway from one to another.
-pub type Stage = stop(Stop) | melting(ends: Ends, step: Size, steps: Size)
+// What a frame shows: a stop, or the point that's `done` / `parts` of the way from one to another.
+pub type Stage = stop(Stop) | melting(ends: Ends, done: Size, parts: Size)
 
 // Returns how much of a span one of its parts takes. The earlier parts get any that's left over.
 pub fn share(part: Size, parts: Size, span: Size) -> Size {
@@ -44,16 +44,12 @@ pub fn Stretch.last(self) -> Size { @steps * @cuts }
 // Returns what there is at a moment between the stretch's two ends.
 pub fn Stretch.stage(self, moment: Size) -> Stage {
   // The moments are evenly spaced.
-  claim result is :melting(ends, step, steps)
+  claim result is :melting(ends, done, parts)
     and ends == @ends
-    and steps > 0
-    and step * (@steps * @cuts) == moment * steps
+    and parts > 0
+    and done * (@steps * @cuts) == moment * parts
 
-  if moment % @cuts == 0 {
-    :melting(@ends, moment / @cuts, @steps)
-  } else {
-    :melting(@ends, moment, @last())
-  }
+  :melting(@ends, moment, @last())
 }
 
 // Returns how many parts to cut each step into, in a stretch that's checked between its frames.
