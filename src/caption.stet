@@ -18,8 +18,8 @@ spec fn is_count_written(count: Size, one: Str, many: Str) -> Bool {
   is_written("{count} {if count == 1 { one } else { many }}")
 }
 
-// Adds all that stays the same during a pause.
-pub fn add_shared(take picture: Picture, frames: [Frame], counts: Counts) -> Picture {
+// Adds the part of a caption that's the same in every frame of a shot.
+pub fn add_counts_and_timeline(take picture: Picture, frames: [Frame], counts: Counts) -> Picture {
   // It writes these counts, and nothing else.
   claim Pen.write.calls.size == 3
   claim is_count_written(counts.pieces, "PIECE", "PIECES")
@@ -66,12 +66,12 @@ fn add_timeline(edit picture: Picture, frames: [Frame]) {
   Pen { color: faint, width: 0.003 }.line(edit picture, places[0], places[frames.size - 1])
 
   // These come first, so that on a crowded timeline they don't hollow out a solid's dot.
-  for alike in List.filled_by(frames.size, at => at).chunks_by(at => frames[at].stage) {
-    if frames[alike[0]].stage is not :stop(:filled(_)) { continue }
+  for shot in film.shots(frames) {
+    if frames[shot.first].stage is not :stop(:filled(_)) { continue }
 
     // All of a pause's rims come before its hollows, which they would otherwise paint over.
     for layer in [Pen { color: faint, width: 0.014 }, Pen { color: backdrop, width: 0.008 }] {
-      for at in alike { layer.line(edit picture, places[at], places[at]) }
+      for at in shot.first..shot.end { layer.line(edit picture, places[at], places[at]) }
     }
   }
 

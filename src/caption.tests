@@ -1,14 +1,10 @@
 import random
 import ./alignment
 import ./picture { Overlay, Still }
+import ./plain_caption
 import ./timeline { Stage, straight }
 
 const side = 256
-
-// The plain way to caption a frame, which paints all of it on the picture itself.
-pub fn add(take picture: Picture, frames: [Frame], number: Size) -> Picture {
-  add_number(add_shared(picture, frames, frames[number].counts), number, frames.size)
-}
 
 // Returns the caption of one frame of a morph that has this many tunnels in each frame.
 fn captioned(tunnels: [Int], number: Size) -> List<Rgb> {
@@ -18,7 +14,11 @@ fn captioned(tunnels: [Int], number: Size) -> List<Rgb> {
     counts: Counts { pieces: 1, tunnels: count, cavities: count % 2 },
   })
 
-  add(Picture { side, pixels: List.filled(side * side, shading.white) }, frames, number).pixels
+  plain_caption.paint(
+    Picture { side, pixels: List.filled(side * side, shading.white) },
+    frames,
+    number,
+  ).pixels
 }
 
 fn count_rows(pixels: [Rgb]) -> [Rgb] { pixels[220 * side..238 * side] }
@@ -48,7 +48,11 @@ test "only the count that differs is red" {
     counts,
   })
 
-  pixels = add(Picture { side, pixels: List.filled(side * side, shading.white) }, frames, 1).pixels
+  pixels = plain_caption.paint(
+    Picture { side, pixels: List.filled(side * side, shading.white) },
+    frames,
+    1,
+  ).pixels
   for third in 0..3 {
     is_red = count_rows(pixels)
       .chunks(side)
@@ -95,7 +99,11 @@ test "a supplied solid is a gray dot, and a filled form is a hollow one" {
   ]
   counts = Counts { pieces: 1, tunnels: 0, cavities: 0 }
   frames = stages.map(stage => Frame { stage, alignment: alignment.as_supplied, counts })
-  pixels = add(Picture { side: 512, pixels: List.filled(512 * 512, backdrop) }, frames, 0).pixels
+  pixels = plain_caption.paint(
+    Picture { side: 512, pixels: List.filled(512 * 512, backdrop) },
+    frames,
+    0,
+  ).pixels
 
   // The line is on rows 488 and 489, and only a dot reaches row 486.
   for (x, has_rim, has_middle) in [(184, false, true), (327, true, false), (471, true, true)] {
@@ -113,7 +121,11 @@ fn crowded(stages: [Stage]) -> List<Rgb> {
     counts,
   })
 
-  add(Picture { side: 512, pixels: List.filled(512 * 512, backdrop) }, frames, 0).pixels
+  plain_caption.paint(
+    Picture { side: 512, pixels: List.filled(512 * 512, backdrop) },
+    frames,
+    0,
+  ).pixels
 }
 
 test "on a crowded timeline, a solid's pause is a gray bar, and a filled form's is hollow" {

@@ -1,6 +1,6 @@
 // Takes a closer look, for what the grid was too coarse to show. A doubt is told to the user, but
 // the verdict stays with the morph's own grid.
-import ./film { Film }
+import ./film { Film, shots }
 import ./morph { Morph }
 import ./topology { Counts }
 
@@ -9,8 +9,8 @@ pub data Doubt { solid: Size, finer: Counts }
 
 pub fn find(morph: Morph, film: Film) -> List<Doubt> {
   var found = List<Doubt>()
-  for alike in film.frames.chunks_by(frame => frame.stage) {
-    frame = alike[0]  // The rest are its pause.
+  for shot in shots(film.frames) {
+    frame = film.frames[shot.first]
     :stop(:solid(index)) = frame.stage else continue
     finer = morph.shape(frame.stage, frame.alignment).counts(morph.spacing / 2)
     if finer != frame.counts { found.push(Doubt { solid: index, finer }) }

@@ -93,7 +93,7 @@ spec fn is_picture_of(
   frame = frames.get(number) else return false
   view = Camera.fit(morph, frames, View(options.turn, options.tilt))
   drawn = render.draw(morph.shape(frame.stage, frame.alignment), view, options.size)
-  still = Still(caption.add_shared(drawn, frames, frame.counts))
+  still = Still(caption.add_counts_and_timeline(drawn, frames, frame.counts))
   ppm == caption.add_number(Overlay(still), number, frames.size).to_ppm()
 }
 
@@ -133,7 +133,7 @@ fn save_pictures(morph: Morph, frames: [Frame], options: Options) {
     stills = parallel.filled_by(min(batch, shots.size - first), offset => {
       frame = frames[shots[first + offset].first]
       drawn = render.draw(morph.shape(frame.stage, frame.alignment), view, options.size)
-      Still(caption.add_shared(drawn, frames, frame.counts))
+      Still(caption.add_counts_and_timeline(drawn, frames, frame.counts))
     })
 
     for offset, still in stills {

@@ -1,4 +1,7 @@
-// A square of pixels, and its PPM file.
+// A Picture is a square of pixels, which is saved as a PPM file.
+//
+// The frames of a pause differ in only a few pixels. So their picture is encoded just once, as a
+// Still, and each frame's own marks go on an Overlay, which patches a copy of the Still's file.
 import shading { Rgb }
 
 pub type Side = Int where 64 <= it <= 4096

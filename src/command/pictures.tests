@@ -1,8 +1,8 @@
 // Reads the saved pictures back, and compares them with the report and with each other.
 import shading
 import server/scenarios { read_file_bytes, run_command }
-import ../caption
 import ../picture { Picture }
+import ../plain_caption
 import ../samples { ball, doughnut, numbered }
 import ./helpers { printed_frames, with_scene }
 
@@ -81,7 +81,7 @@ test "each saved picture has the caption and timeline of its own row in the repo
 
     blank = Picture { side: 128, pixels: List.filled(128 * 128, shading.srgb(0xf4f1ea)) }
     for number in 0..10 {
-      (saved, expected) = (saved_frame(number), caption.add(blank, frames, number).to_ppm())
+      (saved, expected) = (saved_frame(number), plain_caption.paint(blank, frames, number).to_ppm())
       expect rows_of(saved, 0, 12) == rows_of(expected, 0, 12)
       expect rows_of(saved, 108, 128) == rows_of(expected, 108, 128)
     }
