@@ -1,17 +1,15 @@
 // melt SCENE FOLDER
 import cli
 import io
-import parallel
 import printf
 import system
-import ./camera { Camera, View }
-import ./caption
+import ./camera { View }
 import ./doubts
-import ./film { Frame }
+import ./export
+import ./film
 import ./folder
 import ./morph { Morph }
-import ./picture { Overlay, Still }
-import ./render
+import ./picture
 import ./report
 import ./scene
 import ./search
@@ -19,8 +17,8 @@ import ./timeline
 
 // Nothing else changes a file.
 claim never uses files except [files.read, folder.prepare, folder.save_frame]
-claim never uses folder.prepare except [save_pictures]
-claim never uses folder.save_frame except [save_pictures]
+claim never uses folder.prepare except [export.save_pictures]
+claim never uses folder.save_frame except [export.save_pictures]
 
 // Melts each solid in SCENE into the next, prints every frame's pieces, tunnels and cavities, and
 // saves the frames in FOLDER, in place of any that are there.
@@ -82,71 +80,9 @@ fn make_morph(solids: scene.Solids, options: Options) -> Morph {
   morph
 }
 
-// Whether this file shows a frame's own shape and caption, through the whole morph's one camera.
-spec fn is_picture_of(
-  ppm: [u8],
-  morph: Morph,
-  frames: [Frame],
-  number: Size,
-  options: Options,
-) -> Bool {
-  frame = frames.get(number) else return false
-  view = Camera.fit(morph, frames, View(options.turn, options.tilt))
-  drawn = render.draw(morph.shape(frame.stage, frame.alignment), view, options.size)
-  still = Still(caption.add_counts_and_timeline(drawn, frames, frame.counts))
-  ppm == caption.add_number(Overlay(still), number, frames.size).to_ppm()
-}
-
-spec fn are_saved(count: Int) -> Bool {
-  every number in 0..count { folder.save_frame(_, number, _) returned _ }
-}
-
-fn save_pictures(morph: Morph, frames: [Frame], options: Options) {
-  claim before folder.save_frame(_, number, ppm) {
-    0 <= number < frames.size and is_picture_of(ppm, morph, frames, number, options)
-  }
-
-  claim if succeeds {
-    every number in 0..frames.size { folder.save_frame(_, number, _) returned _ }
-  }
-
-  // An earlier run's frames are cleared away first, and the scene never goes with them.
-  claim before folder.save_frame(place, _, _) {
-    any folder.prepare(cleared) returned _ { cleared == place }
-  }
-
-  claim before folder.prepare(_) {
-    folder.has_as_frame returned false and not folder.save_frame called
-  }
-
-  out = options.folder.path()
-  if folder.has_as_frame(out, options.scene.path()) {
+fn check_scene_is_no_frame(options: Options) {
+  if folder.has_as_frame(options.folder.path(), options.scene.path()) {
     fail Failure.write_failed("the scene is named like a frame, and would be replaced")
-  }
-
-  view = Camera.fit(morph, frames, View(options.turn, options.tilt))
-  _lock = folder.prepare(out)  // It's held until the last frame is saved.
-
-  // A few at a time keep the cores busy, without holding every picture in memory.
-  (shots, batch) = (film.shots(frames), 4)
-  for first in 0..shots.size by batch {
-    stills = parallel.filled_by(min(batch, shots.size - first), offset => {
-      frame = frames[shots[first + offset].first]
-      drawn = render.draw(morph.shape(frame.stage, frame.alignment), view, options.size)
-      Still(caption.add_counts_and_timeline(drawn, frames, frame.counts))
-    })
-
-    for offset, still in stills {
-      invariant are_saved(film.frames_in(shots[..first + offset]))
-
-      shot = shots[first + offset]
-      for number in shot.first..shot.end {
-        invariant are_saved(number)
-
-        ppm = caption.add_number(Overlay(still), number, frames.size).to_ppm()
-        folder.save_frame(out, number, ppm)
-      }
-    }
   }
 }
 
@@ -176,19 +112,25 @@ fn run(options: Options) {
     }
   }
 
-  // Its frames are the ones that are saved.
-  claim before save_pictures(morph, frames, asked) {
-    identical(asked, options) and any film.plan(planned, _, _, _) returned best {
-      identical(planned, morph) and identical(best.frames, frames)
-    }
+  // Its frames are the ones that are saved, as the options ask.
+  claim before export.save_pictures(morph, frames, view, side, out) {
+    identical(view, View(options.turn, options.tilt))
+      and side == options.size
+      and out == options.folder.path()
+      and any film.plan(planned, _, _, _) returned best {
+        identical(planned, morph) and identical(best.frames, frames)
+      }
   }
 
-  // It's also the one that's reported, once they're all saved.
+  // The scene is never cleared away with an earlier run's frames.
+  claim before folder.prepare(_) { folder.has_as_frame returned false }
+
+  // The same film is reported, once its frames are all saved.
   claim before report.text(_, _, reported, _) {
     any film.plan(_, _, _, _) returned best { identical(best, reported) }
   }
 
-  claim before io.write_stdout(_) { save_pictures returned _ }
+  claim before io.write_stdout(_) { export.save_pictures returned _ }
   claim if succeeds {
     any report.text(_, _, _, _) returned text { io.printed() == text.bytes }
   }
@@ -197,9 +139,11 @@ fn run(options: Options) {
   check_frame_count(solids, options)
   morph = make_morph(solids, options)
   best = film.plan(morph, options.frames, options.tries, options.pause)
+  view = View(options.turn, options.tilt)
   names = solids.map(solid => printf.replace_control_chars(solid.name))
   {
-    save_pictures(morph, best.frames, options)
+    check_scene_is_no_frame(options)
+    export.save_pictures(morph, best.frames, view, options.size, options.folder.path())
     io.write_stdout(report.text(names, morph.filled, best, doubts.find(morph, best)))
   } catch io.Error(e) {
     fail Failure.write_failed("{e}")
