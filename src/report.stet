@@ -105,7 +105,7 @@ fn doubt_text(names: [Text], doubt: Doubt) -> Text {
 fn skip_notes(names: [Text], legs: [Leg]) -> Text {
   var notes = ""
   for index, leg in legs {
-    some(stops) = leg.too_long else continue
+    some(stops) = leg.too_few_frames_for else continue
     melt = melt_name(names, timeline.straight(index))
     notes.add("Note: {melt} has too few frames to try going {way_text(names, stops)}.\n")
   }

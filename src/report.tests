@@ -134,7 +134,7 @@ test "a note on too few frames comes after the doubts, and before any leg's nudg
   (nudged, plain) = (route_of(0, [true]), route_of(1, [false]))
   legs: List<Leg> = [
     Leg { tried: [nudged], kept: nudged },
-    Leg { tried: [plain], kept: plain, too_long: route_of(1, [false, false]).stops },
+    Leg { tried: [plain], kept: plain, too_few_frames_for: route_of(1, [false, false]).stops },
   ]
 
   film = Film { legs, frames: frames_of([(1, 0, 0), (1, 0, 0)]) }

@@ -47,9 +47,9 @@ pub spec fn Route.crosses(
     and last == leg + 1
 }
 
-// Of equally good routes, the one that's kept is the earliest. `too_long` has the stops of the
-// first route that was skipped only because the leg has too few steps.
-pub data Leg { tried: List<Route>, kept: Route, too_long: List<Stop>? = none }
+// Of equally good routes, the one that's kept is the earliest. `too_few_frames_for` has the stops
+// of the first route that was skipped only because it doesn't fit in the leg.
+pub data Leg { tried: List<Route>, kept: Route, too_few_frames_for: List<Stop>? = none }
 
 pub spec fn Leg.has_best_route(
   self,
@@ -80,28 +80,38 @@ pub fn choose(morph: Morph, leg: Size, span: Size, tries: Tries, pause: Pause = 
     result.tried.size == 1 and result.kept.searches.size == 1
   }
 
-  too_long = first_too_long(morph, leg, span, pause)
-  var tried = List<Route>()
+  var tried = List<Route>(), too_few_frames_for: List<Stop>? = none, is_settled = false
   for stops in detours(leg) {
     invariant every route in tried { route.crosses(morph, leg, span, tries, pause) }
     invariant if morph.filled.all(form => form is none) { tried.is_empty() }
 
-    if not (fits(stops, span, pause) and is_usable(morph, stops)) { continue }
-    route = follow(morph, stops, span, tries, pause)
-    tried.push(route)
-    prove route.crosses(morph, leg, span, tries, pause)
-    if route.changes() <= route.forced_changes() {
-      prove route.changes() <= search.least_changes(morph, timeline.straight(leg))
-      return Leg { ..keep_best(tried), too_long }
+    if not fits(stops, span, pause) {
+      if too_few_frames_for is none and is_usable(morph, stops) { too_few_frames_for = stops }
+    } else if is_usable(morph, stops) {
+      route = follow(morph, stops, span, tries, pause)
+      tried.push(route)
+      prove route.crosses(morph, leg, span, tries, pause)
+
+      // No other route can do better than this.
+      if route.changes() <= route.forced_changes() {
+        prove route.changes() <= search.least_changes(morph, timeline.straight(leg))
+        is_settled = true
+        break
+      }
     }
   }
 
-  route = follow(morph, [:solid(leg), :solid(leg + 1)], span, tries, pause)
-  tried.push(route)
-  Leg { ..keep_best(tried), too_long }
+  if not is_settled {
+    tried.push(follow(morph, [:solid(leg), :solid(leg + 1)], span, tries, pause))
+  }
+
+  kept = best_of(tried)
+  prove kept.changes() <= tried[tried.size - 1].changes()
+  Leg { tried, kept, too_few_frames_for }
 }
 
-// Returns the stops of each route but the straight one, in the order that they're tried.
+// Returns the stops of each route but the straight one, in the order that they're tried. None is
+// longer than the one before, so all that don't fit are met before the trying can stop.
 fn detours(leg: Size) -> List<List<Stop>> {
   [
     [:solid(leg), :filled(leg), :filled(leg + 1), :solid(leg + 1)],
@@ -110,18 +120,12 @@ fn detours(leg: Size) -> List<List<Stop>> {
   ]
 }
 
-fn keep_best(take tried: List<Route>) -> Leg {
+fn best_of(tried: [Route]) -> Route {
   require tried.size > 0
-  claim identical(result.tried, old tried)
-  claim any route in result.tried { identical(route, result.kept) }
-  claim every route in result.tried { result.kept.changes() <= route.changes() }
+  claim any route in tried { identical(route, result) }
+  claim every route in tried { result.changes() <= route.changes() }
 
-  kept = tried.min_by(route => route.changes()) else panic("a route was tried")
-  Leg { tried, kept }
-}
-
-fn first_too_long(morph: Morph, leg: Size, span: Size, pause: Pause) -> List<Stop>? {
-  detours(leg).first_where(stops => not fits(stops, span, pause) and is_usable(morph, stops))
+  tried.min_by(route => route.changes()) else panic("a route was tried")
 }
 
 // Whether each stretch has room for a pause and a step.

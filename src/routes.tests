@@ -64,11 +64,11 @@ test "the stretches share the steps that the pauses leave" {
 }
 
 test "the first route that's skipped only for too few steps is remembered" {
-  expect chosen(vase, urn, 3).too_long is none
-  expect chosen(vase, urn, 1).too_long == [:solid(0), :filled(0), :filled(1), :solid(1)]
+  expect chosen(vase, urn, 3).too_few_frames_for is none
+  expect chosen(vase, urn, 1).too_few_frames_for == [:solid(0), :filled(0), :filled(1), :solid(1)]
 
   // Two filled vases have the same voxels, and a filled vase has the ball's.
-  expect chosen(vase, vase, 2).too_long is none
-  expect chosen(vase, vase, 1).too_long == [:solid(0), :filled(1), :solid(1)]
-  expect chosen(vase, ball, 1).too_long is none
+  expect chosen(vase, vase, 2).too_few_frames_for is none
+  expect chosen(vase, vase, 1).too_few_frames_for == [:solid(0), :filled(1), :solid(1)]
+  expect chosen(vase, ball, 1).too_few_frames_for is none
 }
