@@ -25,9 +25,7 @@ pub fn text(names: [Text], filled: [Filled?], film: Film, doubts: [Doubt]) -> Te
   }
 
   legs = legs_text(names, filled, film.legs)
-  var notes = doubts.map(doubt => "Note: {doubt_text(names, doubt)}\n").join("")
-  notes.add(skip_notes(names, film.legs))
-  if verdict.judge(film.frames) is :tear_free { notes.add(nudge_notes(names, film.legs)) }
+  notes = notes_text(names, film, doubts)
   "{legs}\n{table_text(names, film.frames)}\n{verdict_text(film.frames)}{notes}"
 }
 
@@ -46,11 +44,9 @@ fn leg_text(names: [Text], filled: [Filled?], index: Size, leg: Leg) -> Text {
   // The straight route comes last, so it's the only one tried just when the others were skipped.
   if leg.tried.size == 1 and leg.kept.searches is [only] { return stretch_text(names, only) }
 
-  halfway =
-    leg.kept.stops.filter_map(stop => if stop is :filled(solid) { some(solid) } else { none })
   way = way_text(names, leg.kept.stops)
   var lines = "{names[index]} into {names[index + 1]}: {way} {score_text(leg)}\n"
-  for solid in halfway {
+  for solid in filled_solids(leg.kept.stops) {
     invariant lines.contains(score_text(leg))
 
     some(form) = filled[solid] else panic("only a filled form that exists is a stop")
@@ -67,8 +63,13 @@ fn leg_text(names: [Text], filled: [Filled?], index: Size, leg: Leg) -> Text {
   lines
 }
 
+// Returns the solids whose filled forms a route goes by way of.
+fn filled_solids(stops: [Stop]) -> List<Size> {
+  stops.filter_map(stop => if stop is :filled(solid) { some(solid) } else { none })
+}
+
 fn way_text(names: [Text], stops: [Stop]) -> Text {
-  forms = stops.filter(stop => stop is :filled(_)).map(stop => stop_name(names, stop))
+  forms = filled_solids(stops).map(solid => stop_name(names, :filled(solid)))
   if forms.is_empty() { "straight" } else { "by way of {forms.join(" and ")}" }
 }
 
@@ -96,44 +97,6 @@ fn stop_name(names: [Text], stop: Stop) -> Text {
     :solid(index) => names[index]
     :filled(index) => "filled {names[index]}"
   }
-}
-
-fn doubt_text(names: [Text], doubt: Doubt) -> Text {
-  "on a grid twice as fine, {names[doubt.solid]} has {counts_text(doubt.finer)}. Try a larger --grid."
-}
-
-fn skip_notes(names: [Text], legs: [Leg]) -> Text {
-  var notes = ""
-  for index, leg in legs {
-    some(stops) = leg.too_few_frames_for else continue
-    melt = melt_name(names, timeline.straight(index))
-    notes.add("Note: {melt} has too few frames to try going {way_text(names, stops)}.\n")
-  }
-
-  notes
-}
-
-fn nudge_notes(names: [Text], legs: [Leg]) -> Text {
-  claim every leg in legs {
-    every search in leg.kept.searches {
-      if search.best.guess.is_nudged { result.contains(nudge_note(names, search)) }
-    }
-  }
-
-  var notes = ""
-  for leg in legs {
-    for search in leg.kept.searches {
-      if search.best.guess.is_nudged { notes.add(nudge_note(names, search)) }
-    }
-  }
-
-  notes
-}
-
-// The search stops at the first nudge whose counts never change, which favors a tear that's missed.
-fn nudge_note(names: [Text], search: Search) -> Text {
-  stretch = melt_name(names, search.stretch.ends)
-  "Note: {stretch} had to be nudged, so it may hide a tear that wasn't counted.\n"
 }
 
 fn search_text(search: Search) -> Text {
@@ -226,4 +189,48 @@ fn change_text(before: Counts, after: Counts) -> Text {
   }
 
   changes.join(", ")
+}
+
+// Returns the lines that follow the verdict, in order.
+fn notes_text(names: [Text], film: Film, doubts: [Doubt]) -> Text {
+  claim if verdict.judge(film.frames) is :tear_free {
+    every leg in film.legs {
+      every search in leg.kept.searches {
+        if search.best.guess.is_nudged { result.contains(nudge_note(names, search)) }
+      }
+    }
+  }
+
+  var notes = ""
+  for doubt in doubts { notes.add(finer_grid_note(names, doubt)) }
+
+  for index, leg in film.legs {
+    if leg.too_few_frames_for is some(stops) { notes.add(too_few_frames_note(names, index, stops)) }
+  }
+
+  if verdict.judge(film.frames) is :tear_free {
+    for leg in film.legs {
+      for search in leg.kept.searches {
+        if search.best.guess.is_nudged { notes.add(nudge_note(names, search)) }
+      }
+    }
+  }
+
+  notes
+}
+
+fn finer_grid_note(names: [Text], doubt: Doubt) -> Text {
+  (name, counts) = (names[doubt.solid], counts_text(doubt.finer))
+  "Note: on a grid twice as fine, {name} has {counts}. Try a larger --grid.\n"
+}
+
+fn too_few_frames_note(names: [Text], leg: Size, stops: [Stop]) -> Text {
+  melt = melt_name(names, timeline.straight(leg))
+  "Note: {melt} has too few frames to try going {way_text(names, stops)}.\n"
+}
+
+// The search stops at the first nudge whose counts never change, which favors a tear that's missed.
+fn nudge_note(names: [Text], search: Search) -> Text {
+  stretch = melt_name(names, search.stretch.ends)
+  "Note: {stretch} had to be nudged, so it may hide a tear that wasn't counted.\n"
 }
