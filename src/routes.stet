@@ -105,8 +105,12 @@ pub fn choose(morph: Morph, leg: Size, span: Size, tries: Tries, pause: Pause = 
     tried.push(follow(morph, [:solid(leg), :solid(leg + 1)], span, tries, pause))
   }
 
+  // The last route tried was either the straight one, or one that can't be beaten.
+  prove if search.align(morph, timeline.straight(leg), span - pause, tries) returns straight {
+    tried[tried.size - 1].changes() <= straight.best.changes
+  }
+
   kept = best_of(tried)
-  prove kept.changes() <= tried[tried.size - 1].changes()
   Leg { tried, kept, too_few_frames_for }
 }
 
