@@ -28,10 +28,6 @@ README.md explains the terms.
 9. A valid scene never crashes the program.
 
 ## Other rules that a user would notice
-Scenes:
-- A scene's numbers are within a million of 0, and its sizes are at least 0.0001, so that voxels can
-  be told apart. A solid's name is one word.
-
 Frames and pictures:
 - Legs share equally the frames that the supplied solids' pauses leave, and the earlier legs get any
   left over. A route's stretches share its leg's steps in the same way.
@@ -66,5 +62,3 @@ The report:
 
 The folder:
 - A run that's stopped while it saves leaves some of its own frames, and none from an earlier run.
-- A run waits to save while another is saving in the same folder, and then replaces its frames.
-- A scene that's in the folder under a frame's name is refused, since it would be replaced.
