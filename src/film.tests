@@ -5,6 +5,8 @@ import ./verdict
 test "the legs share the frames, and the earlier gets the one that's left over" {
   expect plan(morph_of([ball, ball]), 2, 1).frames.map(frame => frame.stage)
     == [:stop(:solid(0)), :stop(:solid(1))]
+
+  // A leg between two balls is cut into 96 parts for its checked moments.
   expect plan(morph_of([ball, ball, ball]), 6, 1).frames.map(frame => frame.stage) == [
     :stop(:solid(0)),
     :melting(straight(0), 32, 96),
