@@ -83,6 +83,8 @@ pub fn choose(morph: Morph, leg: Size, span: Size, tries: Tries, pause: Pause = 
   var tried = List<Route>(), too_few_frames_for: List<Stop>? = none, is_settled = false
   for stops in detours(leg) {
     invariant every route in tried { route.crosses(morph, leg, span, tries, pause) }
+
+    // Every detour needs a filled form.
     invariant if morph.filled.all(form => form is none) { tried.is_empty() }
 
     if not fits(stops, span, pause) {
